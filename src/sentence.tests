@@ -1,0 +1,27 @@
+fn carved(text: Str) -> Text { parse(text).letters.map(letter => "{Char(letter)}").join("") }
+
+expect carved("As the ox plows.") == "ASTHEOXPLOWS"
+expect carved("  Don't—stop!\t“Now” ") == "DONTSTOPNOW"
+expect carved("Café Straße") == "CAFESTRASSE"
+expect carved("Cafe\u{301}") == "CAFE"
+expect carved("I") == "I"
+
+expect parse(" Turn,\t ox! ").text == "Turn, ox!"
+
+expect parse("") fails :no_letters
+expect parse("?! ...") fails :no_letters
+expect parse("I have 3 oxen") fails :cannot_carve('3')
+expect parse("half is ½") fails :cannot_carve('½')
+expect parse("ox βους") fails :cannot_carve('β')
+expect parse("ox\u{1b}[2J") fails :not_text
+expect parse([0x41, 0xff]) fails :not_text
+
+test "every ASCII letter is kept, in order" (bytes: List<u8>) {
+  line = bytes.filter(byte => ' ' <= byte <= '~' and not byte.is_digit())
+  letters = line.filter(byte => byte.is_letter()).upper_ascii()
+  if letters.is_empty() {
+    expect parse(line) fails :no_letters
+  } else {
+    expect carved(line.utf8_lossy()).bytes == letters
+  }
+}
