@@ -1,0 +1,58 @@
+// The inscription as it was before it broke, and which of its letters have worn away.
+import ./layout { Direction, Layout, Width }
+import ./sentence { Letter, Sentence }
+
+// A strip is known by the column that it came from. That's the answer, so the player never sees it.
+pub type Strip = Size
+
+pub type Stone {
+  pub readonly sentence: Sentence,
+  pub readonly layout: Layout,
+  // For each strip, the line of its worn letter. A strip has at most one.
+  pub readonly worn_lines: List<Size?>,
+} where layout.letter_count == sentence.letters.size and worn_lines.size == layout.width
+
+// Carves the sentence with no wear. A sentence that's shorter than `width` gets a narrower stone.
+pub fn carve(take sentence: Sentence, width: Width, first_line: Direction) -> Stone {
+  letter_count = sentence.letters.size
+  layout = Layout { letter_count, width: min(width, letter_count), first_line }
+  Stone { sentence, layout, worn_lines: List.filled(layout.width, none) }
+}
+
+pub fn Stone.width(self) -> Width { @layout.width }
+
+// Returns the letter that was carved there, worn or not, or none if the stone is bare.
+pub fn Stone.letter(self, line: Size, strip: Strip) -> Letter? {
+  require line < @layout.line_count(), strip < @width()
+
+  @sentence.letters[try @layout.position(line, strip)]
+}
+
+// Returns true if the two strips were carved alike, so that either can stand in for the other.
+pub fn Stone.are_twins(self, a: Strip, b: Strip) -> Bool {
+  require a < @width(), b < @width()
+
+  every line in 0..@layout.line_count() { @letter(line, a) == @letter(line, b) }
+}
+
+// A letter may wear away unless it's all that tells its strip from some other. Strips that the
+// player can't tell apart are then always twins.
+pub fn Stone.may_wear(self, line: Size, strip: Strip) -> Bool {
+  require line < @layout.line_count(), strip < @width()
+
+  @letter(line, strip) is not none and every other in 0..@width() {
+    @letter(line, other) == @letter(line, strip) or @differ_off_line(strip, other, line)
+  }
+}
+
+fn Stone.differ_off_line(self, a: Strip, b: Strip, skipped: Size) -> Bool {
+  require a < @width(), b < @width()
+
+  any line in 0..@layout.line_count() { line != skipped and @letter(line, a) != @letter(line, b) }
+}
+
+pub fn Stone.wear(edit self, line: Size, strip: Strip) {
+  require line < @layout.line_count(), strip < @width()
+
+  @worn_lines[strip] = line
+}
