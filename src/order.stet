@@ -37,9 +37,10 @@ pub fn Order.swap(edit self, a: Strip, b: Strip) {
   @strips.swap(@column_of(a), @column_of(b))
 }
 
-// Lifts the group out, and sets it down next to the anchor in the order that it's listed.
+// Lifts the group out, and sets it down next to the anchor in the order that it's listed. The
+// anchor can't be in the group.
 pub fn Order.move(edit self, group: [Strip], side: Side, anchor: Strip) {
-  require anchor < @size(), every strip in group { strip < @size() and strip != anchor }
+  require anchor < @size()
   claim @size() == old @size()
   claim if side is :after and group.size > 0 { @are_joined(anchor, group[0]) }
 

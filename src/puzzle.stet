@@ -1,0 +1,129 @@
+// A broken stone on the table: what the player sees of it, how it reads, and whether that wins.
+import ./order { Order, Side }
+import ./sentence { Letter }
+import ./stone { Stone, Strip }
+
+// What the player sees where a letter was carved. A worn one holds their guess, if they've made
+// one.
+pub type Mark = carved(Letter) | worn(Letter?)
+
+pub fn Mark.letter(self) -> Letter? {
+  match self {
+    :carved(letter) => letter
+    :worn(guess) => guess
+  }
+}
+
+pub type Puzzle {
+  pub readonly stone: Stone,
+  pub readonly order: Order,
+  guesses: List<Letter?>,  // These are kept by strip, so a guess travels with its strip.
+}
+  claim @order.size() == @stone.width() and @guesses.size == @stone.width()
+
+pub fn Puzzle.new(take stone: Stone, take order: Order) -> Puzzle {
+  require order.size() == stone.width()
+
+  Puzzle { guesses: List.filled(stone.width(), none), stone, order }
+}
+
+pub fn Puzzle.swap(edit self, a: Strip, b: Strip) {
+  require a < @stone.width(), b < @stone.width()
+
+  @order.swap(a, b)
+}
+
+pub fn Puzzle.move(edit self, group: [Strip], side: Side, anchor: Strip) {
+  require anchor < @stone.width()
+
+  @order.move(group, side, anchor)
+}
+
+// Writes a guess in the strip's worn place, or erases the guess that's there.
+pub fn Puzzle.fill(edit self, strip: Strip, guess: Letter?) {
+  require strip < @stone.width(), @stone.worn_lines[strip] is not none
+
+  @guesses[strip] = guess
+}
+
+// Returns what's at this place on the table, or none if the stone there is bare.
+pub fn Puzzle.mark(self, line: Size, column: Size) -> Mark? {
+  require line < @stone.layout.line_count(), column < @stone.width()
+
+  strip = @order.strips[column]
+  letter = try @stone.letter(line, strip)
+  if @stone.worn_lines[strip] == line { :worn(@guesses[strip]) } else { :carved(letter) }
+}
+
+// Reads the strips as they stand, each line in its own direction, passing over bare stone.
+pub fn Puzzle.reading(self) -> List<Mark> {
+  claim if @looks_unbroken() { spells(result, @stone.sentence.letters) }
+
+  layout = @stone.layout
+  var marks = List<Mark>()
+  for line in 0..layout.line_count() {
+    invariant if @looks_unbroken() { spells(marks, @letters_before(line * layout.width)) }
+
+    for steps in 0..layout.width {
+      invariant if @looks_unbroken() { spells(marks, @letters_before(line * layout.width + steps)) }
+
+      if @mark(line, layout.column_at(line, steps)) is some(mark) { marks.push(mark) }
+    }
+  }
+
+  marks
+}
+
+// Only the text counts, and not which strip is where.
+pub fn Puzzle.is_won(self) -> Bool {
+  claim result == spells(@reading(), @stone.sentence.letters)
+
+  // A table that shows what was carved always wins, whichever strips and guesses make it up.
+  claim if @looks_unbroken() { result }
+
+  @reads_as_original((mark, letter) => mark.letter() == letter)
+}
+
+// Returns true if the right guesses would win without another move.
+pub fn Puzzle.is_arranged(self) -> Bool {
+  @reads_as_original((mark, letter) => mark is :worn(_) or mark.letter() == letter)
+}
+
+fn Puzzle.reads_as_original(self, matches: fn(Mark, Letter) -> Bool) -> Bool {
+  marks = @reading()
+  letters = @stone.sentence.letters
+  marks.size == letters.size and every at in 0..marks.size { matches(marks[at], letters[at]) }
+}
+
+// The player wins once each column holds its own strip or a twin of it, and every guess is right.
+pub proof fn twins_may_trade_places(puzzle: Puzzle) {
+  require every column, strip in puzzle.order.strips { puzzle.stone.are_twins(strip, column) }
+  require every strip, worn_line in puzzle.stone.worn_lines {
+    if worn_line is some(line) and line < puzzle.stone.layout.line_count() {
+      puzzle.guesses[strip] == puzzle.stone.letter(line, strip)
+    }
+  }
+
+  claim puzzle.is_won()
+}
+
+spec fn spells(marks: [Mark], letters: [Letter]) -> Bool {
+  marks.size == letters.size and every at in 0..marks.size { marks[at].letter() == letters[at] }
+}
+
+spec fn Puzzle.letters_before(self, position: Int) -> [Letter] {
+  letters = @stone.sentence.letters
+  letters[..position.clamp(0, letters.size)]
+}
+
+// Every place on the table shows what the unbroken stone had there.
+spec fn Puzzle.looks_unbroken(self) -> Bool {
+  every line in 0..@stone.layout.line_count() {
+    every column in 0..@stone.width() {
+      match @mark(line, column) {
+        some(mark) => mark.letter() is not none and mark.letter() == @stone.letter(line, column)
+        none => @stone.letter(line, column) is none
+      }
+    }
+  }
+}
