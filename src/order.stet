@@ -33,6 +33,9 @@ pub fn Order.are_joined(self, left: Strip, right: Strip) -> Bool {
 pub fn Order.swap(edit self, a: Strip, b: Strip) {
   require a < @size(), b < @size()
   claim @size() == old @size()
+  claim every column, strip in old @strips {
+    @strips[column] == if strip == a { b } else if strip == b { a } else { strip }
+  }
 
   @strips.swap(@column_of(a), @column_of(b))
 }

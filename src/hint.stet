@@ -1,0 +1,137 @@
+// A hint joins two strips that belong together and that the player hasn't joined.
+//
+// Twins give a stone several solutions, and a join is only right or wrong in one of them. So a hint
+// first finds the solution that the player is closest to, and then makes a join of that one.
+import ./order as orders { Order }
+import ./puzzle { Puzzle }
+import ./stone { Stone, Strip }
+
+pub data Join { left: Strip, right: Strip }
+
+// Makes one join, or returns none if the strips need no more moving. The right strip brings along
+// those that are correctly joined to it, so the hint doesn't undo the player's work.
+pub fn give(edit puzzle: Puzzle) -> Join? {
+  claim (result is none) == (old puzzle).is_arranged()
+  claim if result is some(join) {
+    not (old puzzle).order.are_joined(join.left, join.right)
+      and puzzle.order.are_joined(join.left, join.right)
+  }
+
+  claim if result is some(join) { belong_together((old puzzle).stone, join) }
+
+  if puzzle.is_arranged() { return none }
+
+  kinds = kinds_of(puzzle.stone)
+  solution = closest_solution(puzzle.order, kinds).strips
+  column = choose_gap(puzzle.order, solution, kinds)
+  prove puzzle.stone.are_twins(solution[column - 1], column - 1)
+  prove puzzle.stone.are_twins(solution[column], column)
+  var end = column + 1
+  while end < solution.size and puzzle.order.are_joined(solution[end - 1], solution[end]) {
+    end += 1
+  }
+
+  puzzle.move(solution[column..end], :after, solution[column - 1])
+  Join { left: solution[column - 1], right: solution[column] }
+}
+
+// The two strips, or twins of theirs, stood side by side in the unbroken stone.
+spec fn belong_together(stone: Stone, join: Join) -> Bool {
+  join.left < stone.width() and join.right < stone.width() and any column in 1..stone.width() {
+    stone.are_twins(join.left, column - 1) and stone.are_twins(join.right, column)
+  }
+}
+
+// Returns each strip's kind, which is the first of its twins.
+fn kinds_of(stone: Stone) -> List<Strip> {
+  claim result.size == stone.width()
+  claim every strip, kind in result { kind < stone.width() and stone.are_twins(strip, kind) }
+
+  var kinds = List<Strip>()
+  for strip in 0..stone.width() {
+    var kind = 0
+    while not stone.are_twins(strip, kind) { kind += 1 }
+    kinds.push(kind)
+  }
+
+  kinds
+}
+
+// Finds a place in the stone for each run of strips on the table, the longest runs first.
+fn closest_solution(table: Order, kinds: [Strip]) -> Order {
+  require kinds.size == table.size()
+  claim is_solution(result, kinds)
+
+  width = table.size()
+  var solution = orders.original(width), settled = Set<Strip>()
+  for length in reverse 2..width + 1 {
+    invariant is_solution(solution, kinds)
+
+    for home in 0..width - length + 1 {
+      invariant is_solution(solution, kinds)
+
+      rivals = solution.strips[home..home + length]
+      if rivals.any(strip => settled.has(strip)) { continue }
+      run = find_run(table, kinds, kinds[home..home + length], settled) else continue
+      for at, strip in run {
+        invariant is_solution(solution, kinds)
+
+        solution.swap(strip, solution.strips[home + at])
+        settled.add(strip)
+      }
+    }
+  }
+
+  solution
+}
+
+spec fn is_solution(order: Order, kinds: [Strip]) -> Bool {
+  order.strips.size == kinds.size
+    and every column, strip in order.strips { strip < kinds.size and kinds[strip] == kinds[column] }
+}
+
+// Finds neighbors on the table that are of the wanted kinds and aren't settled yet. Ties go by
+// strip and not by column, so that moving a run doesn't change which one is picked.
+fn find_run(table: Order, kinds: [Strip], wanted: [Strip], settled: Set<Strip>) -> List<Strip>? {
+  claim if result is some(run) {
+    run.size == wanted.size
+      and every at, strip in run { strip < kinds.size and kinds[strip] == wanted[at] }
+  }
+
+  for first in 0..table.size() {
+    start = table.column_of(first)
+    if start + wanted.size > table.size() { continue }
+    run = table.strips[start..start + wanted.size]
+    if every at, strip in run { kinds[strip] == wanted[at] and not settled.has(strip) } {
+      return run
+    }
+  }
+
+  none
+}
+
+// Returns a column of the solution whose strip isn't yet joined to the one on its left. If it can,
+// it picks a pair that the player hasn't made with twins either.
+fn choose_gap(table: Order, solution: [Strip], kinds: [Strip]) -> Size {
+  claim 1 <= result < solution.size and not table.are_joined(solution[result - 1], solution[result])
+
+  table_kinds = table.strips.map(strip => kinds[strip])
+  var fallback: Size? = none
+  for column in 1..solution.size {
+    if table.are_joined(solution[column - 1], solution[column]) { continue }
+    pair = kinds[column - 1..column + 1]
+    if count_pairs(table_kinds, pair) < count_pairs(kinds, pair) { return column }
+    if fallback is none { fallback = column }
+  }
+
+  fallback else panic("strips that are out of order lack some join")
+}
+
+fn count_pairs(kinds: [Strip], pair: [Strip]) -> Int {
+  var count = 0
+  for column in 1..kinds.size {
+    if kinds[column - 1..column + 1] == pair { count += 1 }
+  }
+
+  count
+}

@@ -1,0 +1,93 @@
+import random
+import ./deal
+import ./layout { Width }
+import ./samples { all_orders, puzzle_of, two_letter_sentences }
+import ./sentence
+
+fn hinted(text: Str, strips: [Strip]) -> (Join?, List<Strip>) {
+  var puzzle = puzzle_of(text, strips)
+  join = give(edit puzzle)
+  (join, puzzle.order.strips)
+}
+
+// It passes over joins that are made, and moves a correct run as one piece.
+expect hinted("abcde", [2, 3, 0, 1, 4]) == (Join { left: 1, right: 2 }, [0, 1, 2, 3, 4])
+expect hinted("abcde", [1, 0, 4, 3, 2]) == (Join { left: 0, right: 1 }, [0, 1, 4, 3, 2])
+
+// The player has AB and AC, each with the other A. All that's missing is BA.
+expect hinted("abac", [0, 3, 2, 1]) == (Join { left: 1, right: 0 }, [2, 1, 0, 3])
+
+// The text is right, though the twins have traded places.
+expect hinted("abac", [2, 1, 0, 3]) == (none, [2, 1, 0, 3])
+
+test "there's nothing to join when only a worn letter is left" {
+  var puzzle = puzzle_of("abc def", [0, 1, 2], worn: [(0, 1)])
+  expect give(edit puzzle) is none and not puzzle.is_won()
+}
+
+test "a hint still helps when every pair is right and the text is wrong" {
+  var puzzle = puzzle_of("abaca", [0, 3, 2, 1, 4])
+  expect give(edit puzzle) is not none
+  expect_hints_to_finish(puzzle)
+}
+
+// Describes each pair of neighbors by the letters on its two strips.
+fn pairs(stone: Stone, strips: [Strip]) -> List<Text> {
+  faces = strips.map(strip => {
+    List
+      .filled_by(stone.layout.line_count(), line => stone.letter(line, strip) else '.')
+      .utf8_lossy()
+  })
+
+  List.filled_by(faces.size - 1, at => "{faces[at]} {faces[at + 1]}")
+}
+
+fn expect_hints_to_finish(take puzzle: Puzzle) {
+  stone = copy puzzle.stone
+  wanted = pairs(stone, orders.original(stone.width()).strips)
+  for _ in 1..stone.width() {
+    made = pairs(stone, puzzle.order.strips)
+    missing = wanted.filter(pair => made.count(p => p == pair) < wanted.count(p => p == pair))
+    join = give(edit puzzle) else break
+    pair = pairs(stone, [join.left, join.right])[0]
+    expect wanted.has(pair)
+    expect missing.has(pair) or missing.is_empty()
+  }
+
+  expect puzzle.is_arranged()
+}
+
+test "from every order of every small stone, hints give missing joins until it's done" {
+  set_time_limit(120s)
+  width = each(2..=5)
+  for text in two_letter_sentences(each(width..=width + 2)) {
+    for strips in all_orders(width) { expect_hints_to_finish(puzzle_of(text, strips)) }
+  }
+}
+
+type FewLetters = u8 where 'A' <= it <= 'C'
+
+test "so they do on a wide, worn stone with many twins" (
+  letters: [FewLetters; 24],
+  width: Width,
+  seed: Int,
+) {
+  var rng = random.new(seed)
+  text = letters.map(letter => "{Char(letter)}").join("")
+  expect_hints_to_finish(deal.deal(sentence.parse(text), width, edit rng))
+}
+
+test "with no twins, a hint adds a correct join and undoes none" {
+  for strips in all_orders(6).filter(strips => not strips.is_sorted()) {
+    before = puzzle_of("as the ox plows", strips)
+    var after = copy before
+    join = give(edit after) else panic("the strips are out of order")
+    expect join.right == join.left + 1 and not before.order.are_joined(join.left, join.right)
+    expect after.order.are_joined(join.left, join.right)
+    for strip in 1..6 {
+      if before.order.are_joined(strip - 1, strip) {
+        expect after.order.are_joined(strip - 1, strip)
+      }
+    }
+  }
+}
