@@ -1,0 +1,84 @@
+// The lines that a player can type.
+import ./order { Side }
+import ./sentence { Letter }
+
+// The numbers are the ones above the strips, as typed. The game checks that they exist.
+pub type Action = swap(Int, Int) | move(List<Int>, Side, Int) | fill(Int, Letter?) | hint | reveal
+
+pub type Command = act(Action) | show | new | help | quit
+
+pub table Mistake | message: Str {
+  unknown         | "I don't know that one. Type help for the commands."
+  bad_join        | "List two or more strips to join, as in: 3 7 2"
+  bad_swap        | "Name two strips to swap, as in: swap 3 7"
+  bad_move        | "Say which strips go before or after which, as in: move 3 7 before 2"
+  bad_fill        | "Name a strip and a letter from A to Z, or ? to erase, as in: fill 3 e"
+}
+
+pub const help = """
+  3 7 2              join strips: 7 and 2 line up to the right of 3
+  move 3 7 before 2  put one or more strips before, or after, another
+  swap 3 7           make two strips trade places
+  fill 3 e           restore the worn letter on strip 3 (fill 3 ? erases it)
+  hint               join two strips that belong together
+  show               draw the strips again
+  reveal             give up, and see the sentence
+  new                start another puzzle
+  help               list these commands
+  quit               leave
+  """
+
+pub fn parse(line: [u8]) -> Command {
+  text = line.utf8_lossy().lower_ascii().replace(",", " ")
+  words = text.words().list()
+  match words {
+    [] | ["show"] => :show
+    ["new"] => :new
+    ["help"] | ["?"] => :help
+    ["quit"] | ["exit"] | ["q"] => :quit
+    else => :act(parse_action(words))
+  }
+}
+
+fn parse_action(words: [Str]) -> Action {
+  match words {
+    ["hint"] => :hint
+    ["reveal"] => :reveal
+    ["swap", ..] => parse_swap(words[1..]) else fail Mistake.bad_swap
+    ["move", ..] => parse_move(words[1..]) else fail Mistake.bad_move
+    ["fill", ..] => parse_fill(words[1..]) else fail Mistake.bad_fill
+    ["join", ..] => parse_join(words[1..]) else fail Mistake.bad_join
+    [first, ..] if first.to_int() is not none => parse_join(words) else fail Mistake.bad_join
+    else => fail Mistake.unknown
+  }
+}
+
+fn parse_swap(words: [Str]) -> Action? {
+  [a, b] = words else return none
+  :swap(try a.to_int(), try b.to_int())
+}
+
+fn parse_move(words: [Str]) -> Action? {
+  if words.size < 3 { return none }
+  side = try Side.from_name(words[words.size - 2])
+  :move(try parse_numbers(words[..words.size - 2]), side, try words[words.size - 1].to_int())
+}
+
+fn parse_join(words: [Str]) -> Action? {
+  if words.size < 2 { return none }
+  :move(try parse_numbers(words[1..]), :after, try words[0].to_int())
+}
+
+fn parse_fill(words: [Str]) -> Action? {
+  [strip, guess] = words else return none
+  number = try strip.to_int()
+  if guess == "?" { return :fill(number, none) }
+  if guess.size != 1 { return none }
+  :fill(number, try Letter.of(guess.upper_ascii()[0]))
+}
+
+fn parse_numbers(words: [Str]) -> List<Int>? {
+  var numbers = List<Int>()
+  for word in words { numbers.push(try word.to_int()) }
+  numbers
+}
