@@ -1,5 +1,5 @@
 // A broken stone on the table: what the player sees of it, how it reads, and whether that wins.
-import ./order { Order, Side }
+import ./order as orders { Order, Side }
 import ./sentence { Letter }
 import ./stone { Stone, Strip }
 
@@ -44,6 +44,15 @@ pub fn Puzzle.fill(edit self, strip: Strip, guess: Letter?) {
   require strip < @stone.width(), @stone.worn_lines[strip] is not none
 
   @guesses[strip] = guess
+}
+
+// Puts every strip back where it came from, and restores every worn letter.
+pub fn Puzzle.restore(edit self) {
+  // By the claim on `is_won`, every puzzle then has a winning position.
+  claim @looks_unbroken()
+
+  @order = orders.original(@stone.width())
+  @guesses = List.filled_by(@stone.width(), strip => @stone.worn_letter(strip))
 }
 
 // Returns what's at this place on the table, or none if the stone there is bare.
@@ -98,11 +107,7 @@ fn Puzzle.reads_as_original(self, matches: fn(Mark, Letter) -> Bool) -> Bool {
 // The player wins once each column holds its own strip or a twin of it, and every guess is right.
 pub proof fn twins_may_trade_places(puzzle: Puzzle) {
   require every column, strip in puzzle.order.strips { puzzle.stone.are_twins(strip, column) }
-  require every strip, worn_line in puzzle.stone.worn_lines {
-    if worn_line is some(line) and line < puzzle.stone.layout.line_count() {
-      puzzle.guesses[strip] == puzzle.stone.letter(line, strip)
-    }
-  }
+  require every strip, guess in puzzle.guesses { guess == puzzle.stone.worn_letter(strip) }
 
   claim puzzle.is_won()
 }

@@ -11,6 +11,9 @@ pub type Stone {
   // For each strip, the line of its worn letter. A strip has at most one.
   pub readonly worn_lines: List<Size?>,
 } where layout.letter_count == sentence.letters.size and worn_lines.size == layout.width
+  claim every worn_line in @worn_lines {
+    if worn_line is some(line) { line < @layout.line_count() }
+  }
 
 // Carves the sentence with no wear. A sentence that's shorter than `width` gets a narrower stone.
 pub fn carve(take sentence: Sentence, width: Width, first_line: Direction) -> Stone {
@@ -26,6 +29,13 @@ pub fn Stone.letter(self, line: Size, strip: Strip) -> Letter? {
   require line < @layout.line_count(), strip < @width()
 
   @sentence.letters[try @layout.position(line, strip)]
+}
+
+// Returns the letter that has worn away from the strip, if one has.
+pub fn Stone.worn_letter(self, strip: Strip) -> Letter? {
+  require strip < @width()
+
+  @letter(try @worn_lines[strip], strip)
 }
 
 // Returns true if the two strips were carved alike, so that either can stand in for the other.

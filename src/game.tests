@@ -1,0 +1,70 @@
+import ./order { Side }
+import ./samples { puzzle_of }
+import ./sentence { Letter }
+
+// The strips belong in the order 2 4 1 3, and the I on strip 4 is worn.
+fn sample() -> Game {
+  Game(puzzle_of("Dig the grave deep.", [2, 0, 3, 1], worn: [(0, 1)]))
+}
+
+fn Game.screen(self) -> Text { @show(:ascii).join("\n") }
+
+test "the strips keep their numbers as they move, and the last letter wins" {
+  var game = sample()
+  expect game.summary() == "A stone in 4 strips, with 1 worn letter."
+  _ = game.act(:swap(1, 2))
+  _ = game.act(:move([4], :before, 1))
+  _ = game.act(:fill(4, 'U'))
+  expect game.screen().starts_with("  2   4   1   3\n")
+  expect game.screen().ends_with("Reading: DuGTHEGRAVEDEEP")
+
+  _ = game.act(:fill(4, 'I'))
+  expect game.screen().contains("Restored, in 2 moves with 0 hints!\n    Dig the grave deep.")
+  expect game.act(:swap(1, 2)) fails :over
+}
+
+test "hints name their strips, and don't count once there's nothing to join" {
+  var game = sample()
+  expect game.act(:hint) == "Hint: strip 4 joins on to the right of strip 2."
+  expect game.screen().starts_with("  1   2 = 4   3\n")
+  expect game.act(:hint) == "Hint: strip 1 joins on to the right of strip 4."
+  expect game.act(:hint) == "No strips are left to join. Only a worn letter is missing or wrong."
+  _ = game.act(:fill(4, 'I'))
+  expect game.screen().contains("Restored, in 0 moves with 2 hints!")
+}
+
+test "giving up mends the stone, and isn't a win" {
+  var game = sample()
+  _ = game.act(:reveal)
+  expect game.screen().contains("Reading: DiGTHEGRAVEDEEP\n\nIt said:\n    Dig the grave deep.")
+  expect game.act(:hint) fails :over
+}
+
+test "an action that names the wrong strips is refused" {
+  var game = sample()
+  expect game.act(:swap(0, 1)) fails :no_such_strip(0)
+  expect game.act(:move([1, 5], :after, 2)) fails :no_such_strip(5)
+  expect game.act(:move([1, 3, 1], :after, 2)) fails :named_twice(1)
+  expect game.act(:move([1, 2], :after, 2)) fails :named_twice(2)
+  expect game.act(:fill(1, 'E')) fails :not_worn(1)
+}
+
+// These reach one past each end of the sample's numbers.
+type Number = Int where 0 <= it <= 5
+type Step = swap(Number, Number) | move(Number, Number, Side, Number) | fill(Number, Letter?) | hint
+
+test "whatever is played, the sentence shows just when the reading is right" (steps: List<Step>) {
+  var game = sample()
+  for step in steps {
+    action: Action = match step {
+      :swap(a, b) => :swap(a, b)
+      :move(a, b, side, anchor) => :move([a, b], side, anchor)
+      :fill(number, guess) => :fill(number, guess)
+      :hint => :hint
+    }
+
+    _ = game.act(action) catch _ { continue }
+    screen = game.screen()
+    expect screen.contains("Dig the") == screen.contains("Reading: DiGTHEGRAVEDEEP")
+  }
+}
