@@ -5,7 +5,7 @@ import ./sentence { Letter }
 // The numbers are the ones above the strips, as typed. The game checks that they exist.
 pub type Action = swap(Int, Int) | move(List<Int>, Side, Int) | fill(Int, Letter?) | hint | reveal
 
-pub type Command = act(Action) | show | new | help | quit
+pub type Command = act(Action) | show | new | friend | help | quit
 
 pub table Mistake | message: Str {
   unknown         | "I don't know that one. Type help for the commands."
@@ -24,6 +24,7 @@ pub const help = """
   show               draw the strips again
   reveal             give up, and see the sentence
   new                start another puzzle
+  friend             let a friend type the sentence, unseen
   help               list these commands
   quit               leave
   """
@@ -34,6 +35,7 @@ pub fn parse(line: [u8]) -> Command {
   match words {
     [] | ["show"] => :show
     ["new"] => :new
+    ["friend"] => :friend
     ["help"] | ["?"] => :help
     ["quit"] | ["exit"] | ["q"] => :quit
     else => :act(parse_action(words))

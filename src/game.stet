@@ -18,7 +18,7 @@ pub type Refusal = over | no_such_strip(Int) | named_twice(Int) | not_worn(Int)
 
 pub fn Refusal.message(self) -> Text {
   match self {
-    :over => "This stone is finished. Type new or quit."
+    :over => "This stone is finished. Type new, friend or quit."
     :no_such_strip(number) => "There's no strip {number}."
     :named_twice(number) => "You named strip {number} twice."
     :not_worn(number) => "Strip {number} has no worn letter."
@@ -43,7 +43,7 @@ pub fn Game.show(self, style: Style) -> List<Text> {
   moves = @move_count.with_noun("move", "moves")
   hints = @hints.size.with_noun("hint", "hints")
   verdict = if @is_revealed { "It said:" } else { "Restored, in {moves} with {hints}!" }
-  lines + ["", verdict, "    {@puzzle.stone.sentence.text}", "", "Type new or quit."]
+  lines + ["", verdict, "    {@puzzle.stone.sentence.text}", "", "Type new, friend or quit."]
 }
 
 // Returns anything that the player should be told besides the new picture.

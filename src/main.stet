@@ -2,6 +2,8 @@
 import cli
 import io
 import random { Rng }
+import system
+import terminal
 import ./command
 import ./deal
 import ./game { Game }
@@ -73,6 +75,11 @@ fn Session.play(edit self) {
       :act(action) => @act(edit game, action)
       :show => @show(game)
       :new => game = @start_own()
+      :friend => match ask_friend(edit input) {
+        :gave(text) => game = @start(text)
+        :declined => @show(game)
+        :left => return Console.print("")
+      }
       :help => @print_help()
       :quit => return
     }
@@ -83,6 +90,36 @@ fn Session.act(self, edit game: Game, action: command.Action) {
   remark = game.act(action) catch refusal { return Console.print(refusal.message()) }
   if remark is some(text) { Console.print(text) }
   @show(game)
+}
+
+type FriendsAnswer = gave(Sentence) | declined | left
+
+// Asks until the friend gives a sentence that can be carved, or an empty line.
+fn ask_friend(edit input: io.Reader) -> FriendsAnswer {
+  Console.print("Friend, type a sentence. It won't be shown. An empty line goes back.")
+  loop {
+    typed = read_unseen(edit input) catch system.FsError.too_large {
+      Console.print("The sentence has to be on one line.")
+      continue
+    }
+
+    line = typed else return :left
+    if line.trim().is_empty() { return :declined }
+    parsed = sentence.parse(line) catch problem {
+      Console.print(problem.message())
+      continue
+    }
+
+    return :gave(parsed)
+  }
+}
+
+// Returns none at the end of the input, or after Ctrl-C.
+fn read_unseen(edit input: io.Reader) -> List<u8>? {
+  terminal.read_secret("sentence> ") catch terminal.NoTerminal(_) {
+    io.write_stdout("sentence> ")
+    input.read_line()
+  }
 }
 
 fn main() -> u8 {

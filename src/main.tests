@@ -68,3 +68,36 @@ test "each reply and prompt is shown before the next line is read" with scenario
     expect process.wait_for_exit(1s) == 0
   })
 }
+
+test "a friend's sentence stays hidden until the end" with scenarios {
+  with_tool(() => {
+    said = replies("", ["friend", "Meet me at the café, at noon!", "hint", "reveal"])
+    expect said[1].contains("A stone in 6 strips")
+    expect said[..3].all(reply => not reply.contains("Meet me"))
+    expect said[3].upper_ascii().contains("READING: MEETMEATTHECAFEATNOON\n")
+    expect said[3].contains("It said:\n    Meet me at the café, at noon!\n")
+  })
+}
+
+test "a friend may try again, or go back to the puzzle as it was" with scenarios {
+  with_tool(() => {
+    said = replies("", ["hint", "show", "friend", "Meet at 9", "...", " ", "friend"])
+    expect said[3].contains("The mason can't carve \"9\".")
+    expect said[3].contains("That sentence has no letters.")
+    expect said[3].ends_with(said[2])
+  })
+}
+
+test "a terminal doesn't echo the friend's sentence" with scenarios {
+  with_tool(() => {
+    process = start_command("", has_terminal: true)
+    process.type_text("friend\r")
+    expect becomes_true(1s, () => process.terminal_output().contains("sentence> "))
+    process.type_text("a secret\r")
+    expect becomes_true(1s, () => process.terminal_output().contains("A stone in 3 strips"))
+    expect not process.terminal_output().contains("secret")
+
+    process.type_text("reveal\r")
+    expect becomes_true(1s, () => process.terminal_output().contains("a secret"))
+  })
+}

@@ -12,3 +12,12 @@ expect_text 'Restored, in 1 move with 0 hints!'
 # Hints alone put the widest stone in order.
 yes hint | head -n 19 | "$PROGRAM" --strips 19 > out
 expect_text 'No strips are left to join.'
+
+# A friend's sentence has no limit on its length. This one has a million letters, and its strips
+# differ only in the last line, which is the slowest case for telling them apart.
+{
+  echo friend
+  head -c 1000000 /dev/zero | tr '\0' a
+  printf 'the ox plows on\nhint\nreveal\n'
+} | "$PROGRAM" --strips 19 > out
+expect_text 'It said:'
