@@ -1,7 +1,7 @@
 import random
 import ./deal
 import ./layout { Width }
-import ./samples { all_orders, puzzle_of, two_letter_sentences }
+import ./samples { all_orders, order_of, puzzle_of, two_letter_sentences }
 import ./sentence
 
 fn hinted(text: Str, strips: [Strip]) -> (Join?, List<Strip>) {
@@ -88,6 +88,29 @@ test "with no twins, a hint adds a correct join and undoes none" {
       if before.order.are_joined(strip - 1, strip) {
         expect after.order.are_joined(strip - 1, strip)
       }
+    }
+  }
+}
+
+// Tries A and B in each worn place, from this strip on.
+fn can_win_by_guessing(puzzle: Puzzle, strip: Strip) -> Bool {
+  if strip == puzzle.stone.width() { return puzzle.is_won() }
+  if puzzle.stone.worn_lines[strip] is none { return can_win_by_guessing(puzzle, strip + 1) }
+  "AB".bytes.any(letter => {
+    var guessed = copy puzzle
+    guessed.fill(strip, letter)
+    can_win_by_guessing(guessed, strip + 1)
+  })
+}
+
+test "a hint is withheld only from a player who can win without moving a strip" {
+  var rng = random.new(1)
+  for text in two_letter_sentences(each(4..=7)) {
+    stone = deal.deal(sentence.parse(text), 4, edit rng).stone
+    for strips in all_orders(4) {
+      var puzzle = Puzzle(stone, order_of(strips))
+      can_win = can_win_by_guessing(puzzle, 0)
+      expect (give(edit puzzle) is none) == can_win
     }
   }
 }
