@@ -24,8 +24,11 @@ pub fn give(edit puzzle: Puzzle) -> Join? {
   kinds = kinds_of(puzzle.stone)
   solution = closest_solution(puzzle.order, kinds).strips
   column = choose_gap(puzzle.order, solution, kinds)
+
+  // The join is a true one because each strip is a twin of the one that was carved in its column.
   prove puzzle.stone.are_twins(solution[column - 1], column - 1)
-  prove puzzle.stone.are_twins(solution[column], column)
+    and puzzle.stone.are_twins(solution[column], column)
+
   var end = column + 1
   while end < solution.size and puzzle.order.are_joined(solution[end - 1], solution[end]) {
     end += 1
@@ -65,15 +68,12 @@ fn closest_solution(table: Order, kinds: [Strip]) -> Order {
   width = table.size()
   var solution = orders.original(width), settled = Set<Strip>()
   for length in reverse 2..width + 1 {
-    invariant is_solution(solution, kinds)
-
     for home in 0..width - length + 1 {
-      invariant is_solution(solution, kinds)
-
       rivals = solution.strips[home..home + length]
       if rivals.any(strip => settled.has(strip)) { continue }
       run = find_run(table, kinds, kinds[home..home + length], settled) else continue
       for at, strip in run {
+        // Only twins are ever swapped.
         invariant is_solution(solution, kinds)
 
         solution.swap(strip, solution.strips[home + at])
