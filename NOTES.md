@@ -18,3 +18,23 @@
    strips in order.
 6. Nothing gives away the sentence or a worn letter until I win or give up.
 7. A mistyped command changes nothing.
+
+## Other rules
+- The first line runs left or right at random. The reading always follows the true directions, and
+  passes over bare stone, so a gap in the last line doesn't stop a win if the text is the same.
+- Without `--strips`, a stone is about twice as wide as it's tall, with at most 12 strips. It never
+  has more strips than letters.
+- One strip in three, rounded up, has a worn letter. A letter that's all that tells its strip from
+  another never wears, so a very short sentence may lose fewer, or none.
+- The strips are dealt in a wrong order, unless they're so alike that every order is right.
+- Strips keep their numbers as they move, and a guess moves with its strip. A guess is shown in
+  lower case, and isn't judged until the whole reading is right.
+- A hint brings along the strips that are correctly joined to the right of the one it moves. It
+  never gives a worn letter. When there's nothing to join it says so, and isn't counted.
+- Swaps, moves and joins count as moves. Guesses and hints don't.
+- A won or revealed stone can't be changed. `new` and `friend` drop the current one without asking.
+- The program uses all of its own sentences before it repeats any.
+- A friend whose sentence is refused is asked again. An empty line goes back to the current stone.
+- An empty command draws the strips again. Commands ignore case and commas.
+- The program exits with 0 after `quit` or the end of input, 1 if it can't read or write, and 2 for
+  a wrong option.
