@@ -33,6 +33,26 @@ test "hints name their strips, and don't count once there's nothing to join" {
   expect game.screen().contains("Restored, in 0 moves with 2 hints!")
 }
 
+test "a guess, right or wrong, is still on its strip after a hint, a move or a swap" {
+  (guess, cell) = each((Letter('I'), "[i]"), (Letter('U'), "[u]"))
+  (action, first_line) = each(
+    (Action.hint, "| G | D |{cell}| T |"),
+    (Action.move([4], :before, 1), "|{cell}| G | D | T |"),
+    (Action.swap(2, 4), "| G |{cell}| T | D |"),
+  )
+
+  var game = sample()
+  _ = game.act(:fill(4, guess))
+  _ = game.act(action)
+  expect game.show(:ascii)[2] == first_line
+}
+
+test "a hint that makes the last join wins with the guess that was already there" {
+  var game = sample()
+  for action in [Action.fill(4, 'I'), :hint, :hint] { _ = game.act(action) }
+  expect game.screen().contains("Restored, in 0 moves with 2 hints!")
+}
+
 test "giving up mends the stone, and isn't a win" {
   var game = sample()
   _ = game.act(:reveal)

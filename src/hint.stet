@@ -18,6 +18,7 @@ pub fn give(edit puzzle: Puzzle) -> Join? {
   }
 
   claim if result is some(join) { belong_together((old puzzle).stone, join) }
+  claim identical(puzzle.stone, (old puzzle).stone) and puzzle.guesses == (old puzzle).guesses
 
   if puzzle.is_arranged() { return none }
 

@@ -17,12 +17,18 @@ pub fn Mark.letter(self) -> Letter? {
 pub type Puzzle {
   pub readonly stone: Stone,
   pub readonly order: Order,
-  guesses: List<Letter?>,  // These are kept by strip, so a guess travels with its strip.
+  // These are kept by strip, so a guess travels with its strip.
+  pub readonly guesses: List<Letter?>,
 }
   claim @order.size() == @stone.width() and @guesses.size == @stone.width()
+  // Nothing that the player does changes the stone, and only a guess or a reveal changes a guess.
+  claim every method { identical(@stone, old @stone) }
+  claim every method except [fill, restore] { @guesses == old @guesses }
 
 pub fn Puzzle.new(take stone: Stone, take order: Order) -> Puzzle {
   require order.size() == stone.width()
+  claim identical(result.stone, stone) and identical(result.order, order)
+  claim every guess in result.guesses { guess is none }
 
   Puzzle { guesses: List.filled(stone.width(), none), stone, order }
 }
@@ -42,6 +48,7 @@ pub fn Puzzle.move(edit self, group: [Strip], side: Side, anchor: Strip) {
 // Writes a guess in the strip's worn place, or erases the guess that's there.
 pub fn Puzzle.fill(edit self, strip: Strip, guess: Letter?) {
   require strip < @stone.width(), @stone.worn_lines[strip] is not none
+  claim @guesses == (old @guesses).with_item_at(strip, guess) and identical(@order, old @order)
 
   @guesses[strip] = guess
 }
