@@ -21,6 +21,7 @@ pub fn Order.size(self) -> Size { @strips.size }
 pub fn Order.column_of(self, strip: Strip) -> Size {
   require strip < @size()
   claim result < @size() and @strips[result] == strip
+  claim every column, other in @strips { other != strip or column == result }
 
   @strips.find(strip) else panic("every strip is on the table")
 }
@@ -32,10 +33,7 @@ pub fn Order.are_joined(self, left: Strip, right: Strip) -> Bool {
 
 pub fn Order.swap(edit self, a: Strip, b: Strip) {
   require a < @size(), b < @size()
-  claim @size() == old @size()
-  claim every column, strip in old @strips {
-    @strips[column] == if strip == a { b } else if strip == b { a } else { strip }
-  }
+  claim is_swapped(old self, self, a, b)
 
   @strips.swap(@column_of(a), @column_of(b))
 }
@@ -46,11 +44,33 @@ pub fn Order.move(edit self, group: [Strip], side: Side, anchor: Strip) {
   require anchor < @size()
   claim @size() == old @size()
   claim if side is :after and group.size > 0 { @are_joined(anchor, group[0]) }
+  claim if are_distinct(group) { is_moved(old self, self, group, side, anchor) }
 
   // Each strip pushes the earlier ones away from the anchor, so the nearest one goes last.
   match side {
-    :before => for strip in group { @move_one(strip, :before, anchor) }
-    :after => for strip in reverse group { @move_one(strip, :after, anchor) }
+    :before => for at, strip in group {
+      invariant others_keep_order(old self, self, group)
+      invariant every done in 0..at { group[done] < @size() }
+      invariant if are_distinct(group) {
+        every done in 0..at { @distance(group[done], :before, anchor) == at - done }
+      }
+
+      // It isn't standing among those already set down, or it would be one of them.
+      spec rival = at - (if strip < @size() { @distance(strip, :before, anchor) } else { 0 })
+      prove if are_distinct(group) and 0 <= rival < at { group[rival] == strip }
+      @move_one(strip, :before, anchor)
+    }
+    :after => for at, strip in reverse group {
+      invariant others_keep_order(old self, self, group)
+      invariant every done in at..group.size { group[done] < @size() }
+      invariant if are_distinct(group) {
+        every done in at..group.size { @distance(group[done], :after, anchor) == done - at + 1 }
+      }
+
+      spec rival = at + (if strip < @size() { @distance(strip, :after, anchor) } else { 0 })
+      prove if are_distinct(group) and at < rival < group.size { group[rival] == strip }
+      @move_one(strip, :after, anchor)
+    }
   }
 }
 
@@ -58,8 +78,62 @@ fn Order.move_one(edit self, strip: Strip, side: Side, anchor: Strip) {
   require strip < @size(), anchor < @size(), strip != anchor
   claim @size() == old @size()
   claim if side is :after { @are_joined(anchor, strip) }
+  claim @distance(strip, side, anchor) == 1
+  claim others_keep_order(old self, self, [strip])
+
+  // The strips on that side are pushed out by one, as far as any gap that this one leaves.
+  claim every other in 0..@size() {
+    was = (old self).distance(other, side, anchor)
+    if was > 0 and not (0 < (old self).distance(strip, side, anchor) <= was) {
+      @distance(other, side, anchor) == was + 1
+    }
+  }
 
   _ = @strips.remove(@column_of(strip))
   column = @strips.find(anchor) else panic("the anchor stays on the table")
   @strips.insert(if side is :before { column } else { column + 1 }, strip)
+}
+
+// The two strips have traded places, and no other has moved.
+pub spec fn is_swapped(was: Order, now: Order, a: Strip, b: Strip) -> Bool {
+  now.size() == was.size() and every column, strip in was.strips {
+    now.strips[column] == if strip == a { b } else if strip == b { a } else { strip }
+  }
+}
+
+// The group stands next to the anchor as it's listed, and the other strips have kept their order.
+pub spec fn is_moved(was: Order, now: Order, group: [Strip], side: Side, anchor: Strip) -> Bool {
+  stands_beside(now, group, side, anchor) and others_keep_order(was, now, group)
+}
+
+spec fn stands_beside(order: Order, group: [Strip], side: Side, anchor: Strip) -> Bool {
+  anchor < order.size() and every at, strip in group {
+    strip < order.size()
+      and order.distance(strip, side, anchor)
+        == if side is :before { group.size - at } else { at + 1 }
+  }
+}
+
+// How many columns the strip is from the anchor. It's negative if the strip is on the other side.
+spec fn Order.distance(self, strip: Strip, side: Side, anchor: Strip) -> Int {
+  require strip < @size(), anchor < @size()
+
+  rightward = @column_of(strip) - @column_of(anchor)
+  if side is :after { rightward } else { -rightward }
+}
+
+spec fn others_keep_order(was: Order, now: Order, group: [Strip]) -> Bool {
+  now.size() == was.size() and every a in 0..was.size() {
+    every b in 0..was.size() {
+      group.has(a)
+        or group.has(b)
+        or (now.column_of(a) < now.column_of(b)) == (was.column_of(a) < was.column_of(b))
+    }
+  }
+}
+
+pub spec fn are_distinct<T: Exact + Equal>(items: [T]) -> Bool {
+  every later in 0..items.size {
+    every earlier in 0..later { items[earlier] != items[later] }
+  }
 }

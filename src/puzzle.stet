@@ -1,5 +1,5 @@
 // A broken stone on the table: what the player sees of it, how it reads, and whether that wins.
-import ./order as orders { Order, Side }
+import ./order as orders { Order, Side, are_distinct, is_moved, is_swapped }
 import ./sentence { Letter }
 import ./stone { Stone, Strip }
 
@@ -35,12 +35,14 @@ pub fn Puzzle.new(take stone: Stone, take order: Order) -> Puzzle {
 
 pub fn Puzzle.swap(edit self, a: Strip, b: Strip) {
   require a < @stone.width(), b < @stone.width()
+  claim is_swapped(old @order, @order, a, b)
 
   @order.swap(a, b)
 }
 
 pub fn Puzzle.move(edit self, group: [Strip], side: Side, anchor: Strip) {
   require anchor < @stone.width()
+  claim if are_distinct(group) { is_moved(old @order, @order, group, side, anchor) }
 
   @order.move(group, side, anchor)
 }
