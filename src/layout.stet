@@ -44,6 +44,26 @@ pub fn Layout.position(self, line: Size, column: Size) -> Size? {
   if position < @letter_count { position } else { none }
 }
 
+// These two say where a position was carved.
+pub spec fn Layout.line_of(self, position: Size) -> Int { position / @width }
+
+pub spec fn Layout.column_of(self, position: Size) -> Int {
+  claim 0 <= result < @width
+  claim if position < @letter_count {
+    @line_of(position) < @line_count() and @position(@line_of(position), result) == position
+  }
+
+  @column_at(@line_of(position), position % @width)
+}
+
+pub proof fn position_tells_its_place(layout: Layout, line: Size, column: Size) {
+  require line < layout.line_count(), column < layout.width
+
+  claim if layout.position(line, column) is some(position) {
+    layout.line_of(position) == line and layout.column_of(position) == column
+  }
+}
+
 // Every position of the sentence is on some strip.
 pub proof fn no_letter_is_lost(layout: Layout, position: Size) {
   require position < layout.letter_count

@@ -1,4 +1,7 @@
 // A broken stone on the table: what the player sees of it, how it reads, and whether that wins.
+part proofs/puzzle
+
+import ./layout as layouts { Layout }
 import ./order as orders { Order, Side, are_distinct, is_moved, is_swapped }
 import ./sentence { Letter }
 import ./stone { Stone, Strip }
@@ -75,16 +78,24 @@ pub fn Puzzle.mark(self, line: Size, column: Size) -> Mark? {
 
 // Reads the strips as they stand, each line in its own direction, passing over bare stone.
 pub fn Puzzle.reading(self) -> List<Mark> {
+  // However the strips stand, it has just what a reader meets on them, in that order.
+  claim @shows(result, @positions_read(@stone.layout.line_count()))
   claim if @looks_unbroken() { spells(result, @stone.sentence.letters) }
 
   layout = @stone.layout
   var marks = List<Mark>()
   for line in 0..layout.line_count() {
+    invariant @shows(marks, @positions_read(line))
     invariant if @looks_unbroken() { spells(marks, @letters_before(line * layout.width)) }
 
     for steps in 0..layout.width {
+      invariant @shows(
+        marks,
+        @positions_read(line) + positions_on(layout, line, @strips_met(line)[..steps]),
+      )
       invariant if @looks_unbroken() { spells(marks, @letters_before(line * layout.width + steps)) }
 
+      proof layouts.position_tells_its_place(layout, line, @strips_met(line)[steps])
       if @mark(line, layout.column_at(line, steps)) is some(mark) { marks.push(mark) }
     }
   }
@@ -119,6 +130,60 @@ pub proof fn twins_may_trade_places(puzzle: Puzzle) {
   require every strip, guess in puzzle.guesses { guess == puzzle.stone.worn_letter(strip) }
 
   claim puzzle.is_won()
+}
+
+// However the strips stand, the reading has each position of the sentence once, and nothing else.
+pub proof fn each_position_is_read_once(puzzle: Puzzle) {
+  spec letter_count = puzzle.stone.sentence.letters.size
+  spec line_count = puzzle.stone.layout.line_count()
+  spec positions = puzzle.positions_read(line_count)
+  claim is_permutation(positions, range_list(0, letter_count))
+  claim puzzle.shows(puzzle.reading(), positions) and puzzle.reading().size == letter_count
+
+  prove every position in positions + range_list(0, letter_count) {
+    positions.count_of(position) == range_list(0, letter_count).count_of(position)
+  } by {
+    count_in_lines(puzzle, line_count, position)
+    count_in_range(letter_count, position)
+  }
+}
+
+// Where in the sentence each letter comes from, as a reader meets them in the table's top lines.
+spec fn Puzzle.positions_read(self, lines: Size) -> [Size] {
+  require lines <= @stone.layout.line_count()
+
+  if lines == 0 { return [] }
+  @positions_read(lines - 1) + positions_on(@stone.layout, lines - 1, @strips_met(lines - 1))
+}
+
+// The strips in the order that a reader of this line meets them.
+spec fn Puzzle.strips_met(self, line: Size) -> [Strip] {
+  claim result.size == @stone.width() and every strip in result { 0 <= strip < @stone.width() }
+  claim every strip in 0..@stone.width() { result.count_of(strip) == 1 }
+
+  if @stone.layout.direction(line) is :rightward { @order.strips } else { @order.strips.reversed() }
+}
+
+// The position that each of these strips holds on one line, leaving out those that are bare there.
+spec fn positions_on(layout: Layout, line: Size, strips: [Strip]) -> [Size] {
+  require line < layout.line_count(), every strip in strips { 0 <= strip < layout.width }
+
+  last = strips.last() else return []
+  earlier = positions_on(layout, line, strips[..strips.size - 1])
+  if layout.position(line, last) is some(position) { earlier + [position] } else { earlier }
+}
+
+spec fn Puzzle.shows(self, marks: [Mark], positions: [Size]) -> Bool {
+  marks.size == positions.size
+    and every at in 0..marks.size { @mark_for(positions[at]) == marks[at] }
+}
+
+// The sentence's letter at this position or, if that has worn away, the guess on its strip.
+spec fn Puzzle.mark_for(self, position: Size) -> Mark? {
+  letter = try @stone.sentence.letters.get(position)
+  strip = @stone.layout.column_of(position)
+  is_worn = @stone.worn_lines[strip] is some(line) and line == @stone.layout.line_of(position)
+  if is_worn { :worn(@guesses[strip]) } else { :carved(letter) }
 }
 
 spec fn spells(marks: [Mark], letters: [Letter]) -> Bool {
