@@ -12,6 +12,27 @@ const strips_per_worn_letter = 3
 // With no width, the stone is about twice as wide as it's tall, so that each strip has enough
 // letters to judge a join by.
 pub fn deal(take sentence: Sentence, width: Width?, edit rng: Rng) -> Puzzle {
+  claim identical(result.stone.sentence, old sentence)
+  claim if width is some(wanted) {
+    result.stone.width() == min(wanted, (old sentence).letters.size)
+  }
+
+  claim result.stone.is_worn_only_where_carved() and result.stone.keeps_telling_letters()
+  claim every guess in result.guesses { guess is none }
+
+  // The player never has to choose blindly between two strips that look the same.
+  claim every a in 0..result.stone.width() {
+    every b in 0..a {
+      look_alike = every line in 0..result.stone.layout.line_count() {
+        result.mark(line, a) == result.mark(line, b)
+      }
+
+      if look_alike {
+        result.stone.are_twins(result.order.strips[a], result.order.strips[b])
+      }
+    }
+  }
+
   usual_width = min((2 * sentence.letters.size).isqrt(), usual_max_width)
   first_line = if rng.chance(0.5) { Direction.rightward } else { :leftward }
   var stone = stones.carve(sentence, width else usual_width, first_line)
@@ -20,6 +41,12 @@ pub fn deal(take sentence: Sentence, width: Width?, edit rng: Rng) -> Puzzle {
 }
 
 fn weather(edit stone: Stone, edit rng: Rng) {
+  proved require every worn_line in stone.worn_lines { worn_line is none }
+  claim identical(stone.sentence, (old stone).sentence) and stone.layout == (old stone).layout
+  claim every strip, worn_line in stone.worn_lines {
+    if worn_line is some(line) { stone.may_wear(line, strip) }
+  }
+
   var left_to_wear = stone.width().ceil_div(strips_per_worn_letter)
   for strip in shuffled_range(stone.width(), edit rng) {
     if left_to_wear == 0 { return }
@@ -33,6 +60,9 @@ fn weather(edit stone: Stone, edit rng: Rng) {
 // The strips come out in a wrong order, unless they're so alike that there's none. Wear can't
 // confuse strips like those, so such a stone always has a worn letter to restore.
 fn shuffle(take stone: Stone, edit rng: Rng) -> Puzzle {
+  claim identical(result.stone, old stone)
+  claim every guess in result.guesses { guess is none }
+
   width = stone.width()
   var puzzle = Puzzle(stone, order.original(width))
   for strip in 1..width { puzzle.swap(strip, rng.below(strip + 1)) }

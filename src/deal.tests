@@ -8,8 +8,24 @@ fn dealt(text: Str, width: Width?, seed: Int) -> Puzzle {
   deal(sentences.parse(text), width, edit rng)
 }
 
+// Blots out each worn letter, and that line of every other strip, and compares what's left.
+fn expect_fair_wear(stone: Stone) {
+  faces = List.filled_by(stone.width(), strip => {
+    List.filled_by(stone.layout.line_count(), line => stone.letter(line, strip))
+  })
+
+  for strip, face in faces {
+    line = stone.worn_lines[strip] else continue
+    expect face[line] is not none
+    lookalikes =
+      faces.filter(other => other[..line] == face[..line] and other[line + 1..] == face[line + 1..])
+    expect lookalikes.all(other => other == face)
+  }
+}
+
 fn expect_playable(text: Str, take puzzle: Puzzle) {
   expect not puzzle.is_won()
+  expect_fair_wear(puzzle.stone)
 
   stone = copy puzzle.stone
   for strip, worn_line in stone.worn_lines {
@@ -50,6 +66,12 @@ test "so does a tiny or repetitive one, which is out of order if it can be" {
       }
     }
   }
+}
+
+test "wear spares the only line that tells the strips apart" (seed: Int) {
+  worn_lines = dealt("aaaaaa bcdefg aaaaaa", 6, seed).stone.worn_lines.filter_map(line => line)
+  expect worn_lines.size == 2 and not worn_lines.has(1)
+  expect dealt("plow", 4, seed).stone.worn_lines.all(line => line is none)
 }
 
 test "the first line may run either way, and every wrong order turns up" {

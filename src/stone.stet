@@ -17,6 +17,9 @@ pub type Stone {
 
 // Carves the sentence with no wear. A sentence that's shorter than `width` gets a narrower stone.
 pub fn carve(take sentence: Sentence, width: Width, first_line: Direction) -> Stone {
+  claim identical(result.sentence, old sentence)
+  claim every worn_line in result.worn_lines { worn_line is none }
+
   letter_count = sentence.letters.size
   layout = Layout { letter_count, width: min(width, letter_count), first_line }
   Stone { sentence, layout, worn_lines: List.filled(layout.width, none) }
@@ -65,4 +68,24 @@ pub fn Stone.wear(edit self, line: Size, strip: Strip) {
   require line < @layout.line_count(), strip < @width()
 
   @worn_lines[strip] = line
+}
+
+// Bare stone has no letter to lose.
+pub spec fn Stone.is_worn_only_where_carved(self) -> Bool {
+  every strip, worn_line in @worn_lines {
+    if worn_line is some(line) { @letter(line, strip) is not none }
+  }
+}
+
+// A strip that matches another on every line but its worn one is that one's twin.
+pub spec fn Stone.keeps_telling_letters(self) -> Bool {
+  every strip, worn_line in @worn_lines {
+    every other in 0..@width() {
+      matches_elsewhere = every line in 0..@layout.line_count() {
+        worn_line == line or @letter(line, strip) == @letter(line, other)
+      }
+
+      if matches_elsewhere { @are_twins(strip, other) }
+    }
+  }
 }
