@@ -115,6 +115,11 @@ pub fn Puzzle.is_won(self) -> Bool {
 
 // Returns true if the right guesses would win without another move.
 pub fn Puzzle.is_arranged(self) -> Bool {
+  claim result == every at, mark in @reading() {
+    mark is :worn(_) or mark.letter() == @stone.sentence.letters.get(at)
+  }
+
+  proof each_position_is_read_once(self)
   @reads_as_original((mark, letter) => mark is :worn(_) or mark.letter() == letter)
 }
 
@@ -145,6 +150,24 @@ pub proof fn each_position_is_read_once(puzzle: Puzzle) {
   } by {
     count_in_lines(puzzle, line_count, position)
     count_in_range(letter_count, position)
+  }
+}
+
+// No order wins while a worn letter has no guess.
+pub proof fn a_blank_never_wins(puzzle: Puzzle, strip: Strip) {
+  require strip < puzzle.stone.width()
+
+  claim if puzzle.stone.worn_letter(strip) is not none and puzzle.guesses[strip] is none {
+    not puzzle.is_won()
+  }
+
+  spec layout = puzzle.stone.layout
+  if puzzle.stone.worn_lines[strip] is some(line)
+      and layout.position(line, strip) is some(position) {
+    count_in_lines(puzzle, layout.line_count(), position)
+    layouts.position_tells_its_place(layout, line, strip)
+    prove puzzle.positions_read(layout.line_count()).has(position)
+    prove puzzle.mark_for(position) == Mark.worn(puzzle.guesses[strip])
   }
 }
 

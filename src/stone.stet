@@ -89,3 +89,10 @@ pub spec fn Stone.keeps_telling_letters(self) -> Bool {
     }
   }
 }
+
+// The strip's top letter is worn, or is the one that was carved at the top of this column.
+pub spec fn Stone.top_fits(self, strip: Strip, column: Size) -> Bool {
+  require strip < @width(), column < @width()
+
+  @worn_lines[strip] == 0 or @letter(0, strip) == @letter(0, column)
+}

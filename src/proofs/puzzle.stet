@@ -35,3 +35,43 @@ proof fn count_in_range(end: Size, number: Int) {
 
   if end > 0 { count_in_range(end - 1, number) }
 }
+
+// The top line has no bare stone, so each of its columns is judged against that column's letter.
+pub proof fn arranged_top_fits(puzzle: Puzzle, column: Size) {
+  require column < puzzle.stone.width()
+
+  claim if puzzle.is_arranged() { puzzle.stone.top_fits(puzzle.order.strips[column], column) }
+
+  spec layout = puzzle.stone.layout
+  spec steps = layout.column_at(0, column)
+  top_line_is_read_first(puzzle, layout.line_count())
+  layouts.position_tells_its_place(layout, 0, puzzle.order.strips[column])
+  prove puzzle.strips_met(0)[steps] == puzzle.order.strips[column]
+  prove puzzle.mark(0, column) == puzzle.reading()[steps]
+}
+
+proof fn top_line_is_read_first(puzzle: Puzzle, lines: Size) {
+  require 1 <= lines <= puzzle.stone.layout.line_count()
+
+  claim puzzle.positions_read(lines).size >= puzzle.stone.width()
+  claim every steps, strip in puzzle.strips_met(0) {
+    puzzle.stone.layout.position(0, strip) == puzzle.positions_read(lines)[steps]
+  }
+
+  if lines > 1 {
+    top_line_is_read_first(puzzle, lines - 1)
+  } else {
+    top_line_is_full(puzzle.stone.layout, puzzle.strips_met(0))
+  }
+}
+
+proof fn top_line_is_full(layout: Layout, strips: [Strip]) {
+  require every strip in strips { 0 <= strip < layout.width }
+
+  claim positions_on(layout, 0, strips).size == strips.size
+  claim every at, strip in strips {
+    layout.position(0, strip) == positions_on(layout, 0, strips)[at]
+  }
+
+  if strips.size > 0 { top_line_is_full(layout, strips[..strips.size - 1]) }
+}
