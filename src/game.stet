@@ -1,7 +1,7 @@
 // One puzzle from its deal to its end, as the player acts on it by the strips' numbers.
 import ./command { Action }
 import ./hint { Join }
-import ./order { Order }
+import ./order { Order, are_distinct, is_moved, is_swapped }
 import ./picture { Style }
 import ./puzzle { Puzzle }
 import ./stone { Strip }
@@ -13,6 +13,11 @@ pub type Game {
   move_count: Size = 0,
   is_revealed: Bool = false,
 }
+  claim @dealt.size() == @puzzle.stone.width()
+  // The stone never changes, and nor does a strip's number.
+  claim every method {
+    identical(@puzzle.stone, old @puzzle.stone) and identical(@dealt, old @dealt)
+  }
 
 pub type Refusal = over | no_such_strip(Int) | named_twice(Int) | not_worn(Int)
 
@@ -25,7 +30,11 @@ pub fn Refusal.message(self) -> Text {
   }
 }
 
-pub fn Game.new(take puzzle: Puzzle) -> Game { Game { dealt: puzzle.order, puzzle } }
+pub fn Game.new(take puzzle: Puzzle) -> Game {
+  claim identical(result.puzzle, old puzzle) and result.is_over() == (old puzzle).is_won()
+
+  Game { dealt: puzzle.order, puzzle }
+}
 
 pub fn Game.is_over(self) -> Bool { @is_revealed or @puzzle.is_won() }
 
@@ -37,6 +46,12 @@ pub fn Game.summary(self) -> Text {
 
 // The sentence is shown only once the game is over.
 pub fn Game.show(self, style: Style) -> List<Text> {
+  claim if @is_revealed or @puzzle.is_won() {
+    result.has("    {@puzzle.stone.sentence.text}")
+  } else {
+    result == picture.draw(@puzzle, @dealt, @hints, style)
+  }
+
   lines = picture.draw(@puzzle, @dealt, @hints, style)
   if not @is_over() { return lines }
 
@@ -48,7 +63,15 @@ pub fn Game.show(self, style: Style) -> List<Text> {
 
 // Returns anything that the player should be told besides the new picture.
 pub fn Game.act(edit self, action: Action) -> Text? {
+  claim succeeds == (old self).allows(action)
   claim if fails { identical(self, old self) }
+  claim if succeeds { is_carried_out(action, old self, self) }
+  claim if succeeds { @is_revealed == (action is :reveal) }
+  claim if action is not (:fill(_, _) | :reveal) { @puzzle.guesses == old @puzzle.guesses }
+  claim if action is not :hint { @hints == old @hints }
+  claim if succeeds {
+    @move_count == old @move_count + Int(action is :swap(_, _) | :move(_, _, _))
+  }
 
   if @is_over() { fail Refusal.over }
   match action {
@@ -88,17 +111,84 @@ fn Game.give_hint(edit self) -> Text {
 }
 
 fn Game.find_strip(self, number: Int) -> Strip {
+  claim succeeds == @has_strip(number)
+  claim if succeeds { result == @strip_numbered(number) }
+
+  // A number means the strip that the picture gives that number to.
+  claim if succeeds { picture.number(@dealt, result) == number }
+
   if number < 1 or number > @dealt.size() { fail Refusal.no_such_strip(number) }
   @dealt.strips[number - 1]
 }
 
 fn Game.find_strips(self, numbers: [Int]) -> List<Strip> {
+  claim succeeds == @are_different_strips(numbers)
+  claim if succeeds { result == @strips_numbered(numbers) and are_distinct(result) }
+
   var strips = List<Strip>()
-  for number in numbers {
+  for at, number in numbers {
+    invariant @are_different_strips(numbers[..at])
+      and strips == @strips_numbered(numbers[..at])
+      and are_distinct(strips)
+
     strip = @find_strip(number)
+    prove @dealt.column_of(strip) == number - 1
+    prove every earlier, other in strips { other != strip or numbers[earlier] == number }
     if strips.has(strip) { fail Refusal.named_twice(number) }
     strips.push(strip)
   }
 
   strips
+}
+
+// The game is still on, and the action names only strips that exist, each of them once.
+spec fn Game.allows(self, action: Action) -> Bool {
+  not @is_revealed and not @puzzle.is_won() and match action {
+    :swap(a, b) => @has_strip(a) and @has_strip(b) and a != b
+    :move(group, _, anchor) =>
+      @are_different_strips(group) and @has_strip(anchor) and not group.has(anchor)
+    :fill(number, _) =>
+      @has_strip(number) and @puzzle.stone.worn_lines[@strip_numbered(number)] is not none
+    :hint | :reveal => true
+  }
+}
+
+spec fn is_carried_out(action: Action, was: Game, now: Game) -> Bool {
+  match action {
+    :swap(a, b) =>
+      is_swapped(was.puzzle.order, now.puzzle.order, was.strip_numbered(a), was.strip_numbered(b))
+    :move(group, side, anchor) => is_moved(
+      was.puzzle.order,
+      now.puzzle.order,
+      was.strips_numbered(group),
+      side,
+      was.strip_numbered(anchor),
+    )
+    :fill(number, guess) => identical(now.puzzle.order, was.puzzle.order)
+      and now.puzzle.guesses == was.puzzle.guesses.with_item_at(was.strip_numbered(number), guess)
+    :hint if was.puzzle.is_arranged() => identical(now, was)
+    :hint => now.hints.last() is some(join)
+      and now.hints == was.hints + [join]
+      and hint.belong_together(was.puzzle.stone, join)
+      and not was.puzzle.order.are_joined(join.left, join.right)
+      and now.puzzle.order.are_joined(join.left, join.right)
+    :reveal => now.puzzle.looks_unbroken()
+  }
+}
+
+spec fn Game.has_strip(self, number: Int) -> Bool { 1 <= number <= @puzzle.stone.width() }
+
+spec fn Game.are_different_strips(self, numbers: [Int]) -> Bool {
+  are_distinct(numbers) and every number in numbers { @has_strip(number) }
+}
+
+// The strip that's drawn under this number, if there's such a number.
+spec fn Game.strip_numbered(self, number: Int) -> Strip {
+  claim result < @puzzle.stone.width()
+
+  @dealt.strips[if @has_strip(number) { number - 1 } else { 0 }]
+}
+
+spec fn Game.strips_numbered(self, numbers: [Int]) -> [Strip] {
+  numbers.map(number => @strip_numbered(number))
 }

@@ -12,6 +12,7 @@ pub data Join { left: Strip, right: Strip }
 // those that are correctly joined to it, so the hint doesn't undo the player's work.
 pub fn give(edit puzzle: Puzzle) -> Join? {
   claim (result is none) == (old puzzle).is_arranged()
+  claim if result is none { identical(puzzle, old puzzle) }
   claim if result is some(join) {
     not (old puzzle).order.are_joined(join.left, join.right)
       and puzzle.order.are_joined(join.left, join.right)
@@ -40,7 +41,7 @@ pub fn give(edit puzzle: Puzzle) -> Join? {
 }
 
 // The two strips, or twins of theirs, stood side by side in the unbroken stone.
-spec fn belong_together(stone: Stone, join: Join) -> Bool {
+pub spec fn belong_together(stone: Stone, join: Join) -> Bool {
   join.left < stone.width() and join.right < stone.width() and any column in 1..stone.width() {
     stone.are_twins(join.left, column - 1) and stone.are_twins(join.right, column)
   }

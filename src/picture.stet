@@ -8,7 +8,12 @@ import ./sentence { Letter }
 pub type Style = unicode | ascii
 
 // Strips are numbered by where they were dealt, from 1, and keep their numbers as they move.
-pub fn number(dealt: Order, strip: Size) -> Int { dealt.column_of(strip) + 1 }
+pub fn number(dealt: Order, strip: Size) -> Int {
+  require strip < dealt.size()
+  claim never panics
+
+  dealt.column_of(strip) + 1
+}
 
 // Returns the strips under their numbers, with = between two that a hint joined, and the reading.
 pub fn draw(puzzle: Puzzle, dealt: Order, hints: [Join], style: Style) -> List<Text> {

@@ -219,7 +219,7 @@ spec fn Puzzle.letters_before(self, position: Int) -> [Letter] {
 }
 
 // Every place on the table shows what the unbroken stone had there.
-spec fn Puzzle.looks_unbroken(self) -> Bool {
+pub spec fn Puzzle.looks_unbroken(self) -> Bool {
   every line in 0..@stone.layout.line_count() {
     every column in 0..@stone.width() {
       match @mark(line, column) {
