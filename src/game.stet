@@ -63,6 +63,7 @@ pub fn Game.show(self, style: Style) -> List<Text> {
 
 // Returns anything that the player should be told besides the new picture.
 pub fn Game.act(edit self, action: Action) -> Text? {
+  claim never panics except [Game.count_move]
   claim succeeds == (old self).allows(action)
   claim if fails { identical(self, old self) }
   claim if succeeds { is_carried_out(action, old self, self) }
@@ -78,12 +79,12 @@ pub fn Game.act(edit self, action: Action) -> Text? {
     :swap(a, b) => {
       strips = @find_strips([a, b])
       @puzzle.swap(strips[0], strips[1])
-      @move_count += 1
+      @count_move()
     }
     :move(group, side, anchor) => {
       strips = @find_strips([anchor] + group)
       @puzzle.move(strips[1..], side, strips[0])
-      @move_count += 1
+      @count_move()
     }
     :fill(number, guess) => {
       strip = @find_strip(number)
@@ -99,6 +100,9 @@ pub fn Game.act(edit self, action: Action) -> Text? {
 
   none
 }
+
+// This would overflow after 2^56 moves, which is the only way that an action can panic.
+fn Game.count_move(edit self) { @move_count += 1 }
 
 fn Game.give_hint(edit self) -> Text {
   join = hint.give(edit @puzzle)

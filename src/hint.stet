@@ -3,7 +3,7 @@
 // Twins give a stone several solutions, and a join is only right or wrong in one of them. So a hint
 // first finds the solution that the player is closest to, and then makes a join of that one.
 import ./order as orders { Order }
-import ./puzzle { Puzzle }
+import ./puzzle { Puzzle, twins_in_place_are_arranged }
 import ./stone { Stone, Strip }
 
 pub data Join { left: Strip, right: Strip }
@@ -11,6 +11,7 @@ pub data Join { left: Strip, right: Strip }
 // Makes one join, or returns none if the strips need no more moving. The right strip brings along
 // those that are correctly joined to it, so the hint doesn't undo the player's work.
 pub fn give(edit puzzle: Puzzle) -> Join? {
+  claim never panics
   claim (result is none) == (old puzzle).is_arranged()
   claim if result is none { identical(puzzle, old puzzle) }
   claim if result is some(join) {
@@ -24,7 +25,10 @@ pub fn give(edit puzzle: Puzzle) -> Join? {
   if puzzle.is_arranged() { return none }
 
   kinds = kinds_of(puzzle.stone)
-  solution = closest_solution(puzzle.order, kinds).strips
+  closest = closest_solution(puzzle.order, kinds)
+  solution = closest.strips
+  prove every column, strip in solution { puzzle.stone.are_twins(strip, column) }
+  proof some_join_is_missing(puzzle, solution)
   column = choose_gap(puzzle.order, solution, kinds)
 
   // The join is a true one because each strip is a twin of the one that was carved in its column.
@@ -36,6 +40,7 @@ pub fn give(edit puzzle: Puzzle) -> Join? {
     end += 1
   }
 
+  prove every at, strip in solution { closest.column_of(strip) == at }
   puzzle.move(solution[column..end], :after, solution[column - 1])
   Join { left: solution[column - 1], right: solution[column] }
 }
@@ -115,11 +120,18 @@ fn find_run(table: Order, kinds: [Strip], wanted: [Strip], settled: Set<Strip>) 
 // Returns a column of the solution whose strip isn't yet joined to the one on its left. If it can,
 // it picks a pair that the player hasn't made with twins either.
 fn choose_gap(table: Order, solution: [Strip], kinds: [Strip]) -> Size {
+  proved require kinds.size == table.size(),
+    solution.size == table.size(),
+    not has_every_join(table, solution)
+  claim never panics
   claim 1 <= result < solution.size and not table.are_joined(solution[result - 1], solution[result])
 
   table_kinds = table.strips.map(strip => kinds[strip])
   var fallback: Size? = none
   for column in 1..solution.size {
+    invariant fallback is not none
+      or every at in 1..column { table.are_joined(solution[at - 1], solution[at]) }
+
     if table.are_joined(solution[column - 1], solution[column]) { continue }
     pair = kinds[column - 1..column + 1]
     if count_pairs(table_kinds, pair) < count_pairs(kinds, pair) { return column }
@@ -136,4 +148,37 @@ fn count_pairs(kinds: [Strip], pair: [Strip]) -> Int {
   }
 
   count
+}
+
+spec fn has_every_join(table: Order, strips: [Strip]) -> Bool {
+  every at in 1..strips.size { table.are_joined(strips[at - 1], strips[at]) }
+}
+
+// A table with all of a solution's joins would be that solution, so there's always a hint to give.
+proof fn some_join_is_missing(puzzle: Puzzle, solution: [Strip]) {
+  require solution.size == puzzle.stone.width()
+  require every column, strip in solution {
+    0 <= strip < solution.size and puzzle.stone.are_twins(strip, column)
+  }
+
+  claim if has_every_join(puzzle.order, solution) { puzzle.is_arranged() }
+
+  if has_every_join(puzzle.order, solution) {
+    joins_make_a_run(puzzle.order, solution, solution.size - 1)
+    prove every column, strip in solution { puzzle.order.strips[column] == strip } by {
+      joins_make_a_run(puzzle.order, solution, column)
+    }
+
+    twins_in_place_are_arranged(puzzle)
+  }
+}
+
+proof fn joins_make_a_run(table: Order, strips: [Strip], at: Size) {
+  require at < strips.size,
+    every strip in strips { 0 <= strip < table.size() },
+    has_every_join(table, strips)
+
+  claim table.column_of(strips[at]) == table.column_of(strips[0]) + at
+
+  if at > 0 { joins_make_a_run(table, strips, at - 1) }
 }

@@ -42,6 +42,8 @@ pub fn Order.swap(edit self, a: Strip, b: Strip) {
 // anchor can't be in the group.
 pub fn Order.move(edit self, group: [Strip], side: Side, anchor: Strip) {
   require anchor < @size()
+  proved require every strip in group { strip < @size() and strip != anchor }
+  claim never panics
   claim @size() == old @size()
   claim if side is :after and group.size > 0 { @are_joined(anchor, group[0]) }
   claim if are_distinct(group) { is_moved(old self, self, group, side, anchor) }
@@ -76,6 +78,7 @@ pub fn Order.move(edit self, group: [Strip], side: Side, anchor: Strip) {
 
 fn Order.move_one(edit self, strip: Strip, side: Side, anchor: Strip) {
   require strip < @size(), anchor < @size(), strip != anchor
+  claim never panics
   claim @size() == old @size()
   claim if side is :after { @are_joined(anchor, strip) }
   claim @distance(strip, side, anchor) == 1
@@ -90,6 +93,7 @@ fn Order.move_one(edit self, strip: Strip, side: Side, anchor: Strip) {
   }
 
   _ = @strips.remove(@column_of(strip))
+  prove @strips.count_of(anchor) == 1
   column = @strips.find(anchor) else panic("the anchor stays on the table")
   @strips.insert(if side is :before { column } else { column + 1 }, strip)
 }

@@ -45,6 +45,7 @@ pub fn Puzzle.swap(edit self, a: Strip, b: Strip) {
 
 pub fn Puzzle.move(edit self, group: [Strip], side: Side, anchor: Strip) {
   require anchor < @stone.width()
+  proved require every strip in group { strip < @stone.width() and strip != anchor }
   claim if are_distinct(group) { is_moved(old @order, @order, group, side, anchor) }
 
   @order.move(group, side, anchor)
@@ -78,6 +79,8 @@ pub fn Puzzle.mark(self, line: Size, column: Size) -> Mark? {
 
 // Reads the strips as they stand, each line in its own direction, passing over bare stone.
 pub fn Puzzle.reading(self) -> List<Mark> {
+  claim never panics
+
   // However the strips stand, it has just what a reader meets on them, in that order.
   claim @shows(result, @positions_read(@stone.layout.line_count()))
   claim if @looks_unbroken() { spells(result, @stone.sentence.letters) }
@@ -151,6 +154,16 @@ pub proof fn each_position_is_read_once(puzzle: Puzzle) {
     count_in_lines(puzzle, line_count, position)
     count_in_range(letter_count, position)
   }
+}
+
+// No strip needs to move once each column holds its own strip or a twin of it.
+pub proof fn twins_in_place_are_arranged(puzzle: Puzzle) {
+  require every column, strip in puzzle.order.strips { puzzle.stone.are_twins(strip, column) }
+
+  claim puzzle.is_arranged()
+
+  twins_read_alike(puzzle, puzzle.stone.layout.line_count() - 1, puzzle.stone.width())
+  each_position_is_read_once(puzzle)
 }
 
 // No order wins while a worn letter has no guess.

@@ -75,3 +75,27 @@ proof fn top_line_is_full(layout: Layout, strips: [Strip]) {
 
   if strips.size > 0 { top_line_is_full(layout, strips[..strips.size - 1]) }
 }
+
+// With a twin in each column, the reading so far has the sentence's own letters.
+proof fn twins_read_alike(puzzle: Puzzle, line: Size, steps: Size) {
+  require line < puzzle.stone.layout.line_count(), steps <= puzzle.stone.width()
+  require every column, strip in puzzle.order.strips { puzzle.stone.are_twins(strip, column) }
+  decreases (line, steps)
+
+  spec layout = puzzle.stone.layout
+  spec letters = puzzle.stone.sentence.letters
+  spec so_far =
+    puzzle.positions_read(line) + positions_on(layout, line, puzzle.strips_met(line)[..steps])
+  claim so_far.size == min(line * layout.width + steps, letters.size)
+  claim every at, position in so_far { letters.get(position) == letters.get(at) }
+
+  if steps > 0 {
+    twins_read_alike(puzzle, line, steps - 1)
+    spec column = layout.column_at(line, steps - 1)
+    spec strip = puzzle.order.strips[column]
+    prove puzzle.strips_met(line)[..steps] == puzzle.strips_met(line)[..steps - 1] + [strip]
+    prove puzzle.stone.letter(line, strip) == puzzle.stone.letter(line, column)
+  } else if line > 0 {
+    twins_read_alike(puzzle, line - 1, layout.width)
+  }
+}
