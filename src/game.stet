@@ -1,4 +1,6 @@
 // One puzzle from its deal to its end, as the player acts on it by the strips' numbers.
+part secrecy
+
 import ./command { Action }
 import ./hint { Join }
 import ./order { Order, are_distinct, is_moved, is_swapped }

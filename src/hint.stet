@@ -35,11 +35,7 @@ pub fn give(edit puzzle: Puzzle) -> Join? {
   prove puzzle.stone.are_twins(solution[column - 1], column - 1)
     and puzzle.stone.are_twins(solution[column], column)
 
-  var end = column + 1
-  while end < solution.size and puzzle.order.are_joined(solution[end - 1], solution[end]) {
-    end += 1
-  }
-
+  end = end_of_run(puzzle.order, solution, column)
   prove every at, strip in solution { closest.column_of(strip) == at }
   puzzle.move(solution[column..end], :after, solution[column - 1])
   Join { left: solution[column - 1], right: solution[column] }
@@ -56,6 +52,9 @@ pub spec fn belong_together(stone: Stone, join: Join) -> Bool {
 fn kinds_of(stone: Stone) -> List<Strip> {
   claim result.size == stone.width()
   claim every strip, kind in result { kind < stone.width() and stone.are_twins(strip, kind) }
+  claim every strip, kind in result {
+    every earlier in 0..kind { not stone.are_twins(strip, earlier) }
+  }
 
   var kinds = List<Strip>()
   for strip in 0..stone.width() {
@@ -141,6 +140,17 @@ fn choose_gap(table: Order, solution: [Strip], kinds: [Strip]) -> Size {
   fallback else panic("strips that are out of order lack some join")
 }
 
+// Returns the first column after `start` whose strip isn't joined to the one before it on the
+// table.
+fn end_of_run(table: Order, solution: [Strip], start: Size) -> Size {
+  require start < solution.size
+  claim start < result <= solution.size
+
+  var end = start + 1
+  while end < solution.size and table.are_joined(solution[end - 1], solution[end]) { end += 1 }
+  end
+}
+
 fn count_pairs(kinds: [Strip], pair: [Strip]) -> Int {
   var count = 0
   for column in 1..kinds.size {
@@ -181,4 +191,13 @@ proof fn joins_make_a_run(table: Order, strips: [Strip], at: Size) {
   claim table.column_of(strips[at]) == table.column_of(strips[0]) + at
 
   if at > 0 { joins_make_a_run(table, strips, at - 1) }
+}
+
+// The strips' kinds are all that a hint takes from the stone, and they only say which are twins.
+pub proof fn kinds_go_by_twins(a: Stone, b: Stone) {
+  require a.has_same_twins_as(b)
+
+  claim identical(kinds_of(a), kinds_of(b))
+
+  prove every strip in 0..a.width() { kinds_of(a)[strip] == kinds_of(b)[strip] }
 }

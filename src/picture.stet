@@ -1,8 +1,8 @@
 // Draws the table. It works from the marks that the player can see, and never from the sentence.
 import ./hint { Join }
-import ./layout { Direction }
+import ./layout { Direction, Layout }
 import ./order { Order }
-import ./puzzle { Mark, Puzzle }
+import ./puzzle { Mark, Puzzle, reads_only_what_shows }
 import ./sentence { Letter }
 
 pub type Style = unicode | ascii
@@ -17,7 +17,38 @@ pub fn number(dealt: Order, strip: Size) -> Int {
 
 // Returns the strips under their numbers, with = between two that a hint joined, and the reading.
 pub fn draw(puzzle: Puzzle, dealt: Order, hints: [Join], style: Style) -> List<Text> {
+  draw_view(view_of(puzzle), dealt, hints, style)
+}
+
+// All that the player can see of a puzzle. The code that draws is given nothing else.
+data View { layout: Layout, order: Order, lines: List<List<Mark?>>, reading: List<Mark> }
+
+fn view_of(puzzle: Puzzle) -> View {
   layout = puzzle.stone.layout
+  lines = List.filled_by(layout.line_count(), line => marks_on(puzzle, line))
+  View { layout, order: puzzle.order, lines, reading: puzzle.reading() }
+}
+
+fn marks_on(puzzle: Puzzle, line: Size) -> List<Mark?> {
+  require line < puzzle.stone.layout.line_count()
+
+  List.filled_by(puzzle.stone.width(), column => puzzle.mark(line, column))
+}
+
+// The view doesn't depend on what has worn away, or on how the sentence was written.
+pub proof fn views_only_what_shows(a: Puzzle, b: Puzzle) {
+  require a.looks_like(b)
+
+  claim identical(view_of(a), view_of(b))
+
+  reads_only_what_shows(a, b)
+  prove every line in 0..a.stone.layout.line_count() {
+    identical(marks_on(a, line), marks_on(b, line))
+  }
+}
+
+fn draw_view(view: View, dealt: Order, hints: [Join], style: Style) -> List<Text> {
+  layout = view.layout
   (wall, top, bottom) = match style {
     :unicode =>
       ("│", edge("┌", "───", "┬", "┐", layout.width), edge("└", "───", "┴", "┘", layout.width))
@@ -25,16 +56,13 @@ pub fn draw(puzzle: Puzzle, dealt: Order, hints: [Join], style: Style) -> List<T
       ("|", edge("+", "---", "+", "+", layout.width), edge("+", "---", "+", "+", layout.width))
   }
 
-  var lines: List<Text> = [heading(puzzle.order, dealt, hints), top]
-  for line in 0..layout.line_count() {
-    cells = List.filled_by(
-      layout.width,
-      column => cell(puzzle.mark(line, column), layout.direction(line), style),
-    )
+  var lines: List<Text> = [heading(view.order, dealt, hints), top]
+  for line, marks in view.lines {
+    cells = marks.map(mark => cell(mark, layout.direction(line), style))
     lines.push(wall + cells.join(wall) + wall)
   }
 
-  lines + [bottom, "Reading: {reading(puzzle)}"]
+  lines + [bottom, "Reading: {reading(view.reading)}"]
 }
 
 fn edge(first: Str, span: Str, between: Str, last: Str, width: Size) -> Text {
@@ -68,9 +96,9 @@ fn cell(mark: Mark?, direction: Direction, style: Style) -> Text {
   }
 }
 
-fn reading(puzzle: Puzzle) -> Text {
+fn reading(marks: [Mark]) -> Text {
   var text = ""
-  for mark in puzzle.reading() {
+  for mark in marks {
     text.push_char(match mark {
       :carved(letter) => Char(letter)
       :worn(guess) => guessed(guess)

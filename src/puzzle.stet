@@ -184,6 +184,18 @@ pub proof fn a_blank_never_wins(puzzle: Puzzle, strip: Strip) {
   }
 }
 
+// The reading doesn't depend on what has worn away.
+pub proof fn reads_only_what_shows(a: Puzzle, b: Puzzle) {
+  require a.looks_like(b)
+
+  claim a.reading() == b.reading()
+
+  same_positions(a, b, a.stone.layout.line_count())
+  prove every position: Size { a.mark_for(position) == b.mark_for(position) } by {
+    same_mark(a, b, position)
+  }
+}
+
 // Where in the sentence each letter comes from, as a reader meets them in the table's top lines.
 spec fn Puzzle.positions_read(self, lines: Size) -> [Size] {
   require lines <= @stone.layout.line_count()
@@ -241,4 +253,18 @@ pub spec fn Puzzle.looks_unbroken(self) -> Bool {
       }
     }
   }
+}
+
+// The two differ at most in their worn letters, and in how their sentences were written.
+pub spec fn Puzzle.looks_like(self, other: Puzzle) -> Bool {
+  @stone.layout == other.stone.layout
+    and @stone.worn_lines == other.stone.worn_lines
+    and identical(@order, other.order)
+    and @guesses == other.guesses
+    and every line in 0..@stone.layout.line_count() {
+      every strip in 0..@stone.width() {
+        @stone.worn_lines[strip] == line
+          or @stone.letter(line, strip) == other.stone.letter(line, strip)
+      }
+    }
 }

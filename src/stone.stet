@@ -96,3 +96,9 @@ pub spec fn Stone.top_fits(self, strip: Strip, column: Size) -> Bool {
 
   @worn_lines[strip] == 0 or @letter(0, strip) == @letter(0, column)
 }
+
+pub spec fn Stone.has_same_twins_as(self, other: Stone) -> Bool {
+  @width() == other.width() and every a in 0..@width() {
+    every b in 0..@width() { @are_twins(a, b) == other.are_twins(a, b) }
+  }
+}

@@ -1,4 +1,4 @@
-// The lemmas that count how often a reading has each position.
+// The lemmas behind the rules about a puzzle's reading.
 part of puzzle
 
 proof fn count_in_lines(puzzle: Puzzle, lines: Size, position: Size) {
@@ -97,5 +97,27 @@ proof fn twins_read_alike(puzzle: Puzzle, line: Size, steps: Size) {
     prove puzzle.stone.letter(line, strip) == puzzle.stone.letter(line, column)
   } else if line > 0 {
     twins_read_alike(puzzle, line - 1, layout.width)
+  }
+}
+
+proof fn same_positions(a: Puzzle, b: Puzzle, lines: Size) {
+  require a.looks_like(b), lines <= a.stone.layout.line_count()
+
+  claim a.positions_read(lines) == b.positions_read(lines)
+
+  if lines > 0 { same_positions(a, b, lines - 1) }
+}
+
+proof fn same_mark(a: Puzzle, b: Puzzle, position: Size) {
+  require a.looks_like(b)
+
+  claim a.mark_for(position) == b.mark_for(position)
+
+  spec layout = a.stone.layout
+  if position < layout.letter_count {
+    spec line = layout.line_of(position)
+    spec strip = layout.column_of(position)
+    prove a.stone.worn_lines[strip] == line
+      or a.stone.letter(line, strip) == b.stone.letter(line, strip)
   }
 }
