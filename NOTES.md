@@ -1,6 +1,11 @@
 # Notes
 
 ## Open questions about the spec
+- **May a hint let a player work out a worn letter?** Rules 5 and 6 pull apart here. A hint says so
+  when the order is already right, and where strips are nearly alike, that can turn on a worn letter.
+  If strips `?C` and `A?` are right either way round, they're both `AC`. The same goes for an order
+  that's right with a gap in its last line. Here hints stay truthful about the order and about twins,
+  since otherwise they'd move strips that can win as they stand. They go by nothing else that's hidden.
 - **Does a hint glue its two strips together?** Here it doesn't. The spec has the player "join"
   strips too, so to join two strips is to stand them side by side, and they can be parted again.
 - **What is "joined correctly" when strips are identical?** Here a strip counts for any of its

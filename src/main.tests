@@ -79,6 +79,18 @@ test "a friend's sentence stays hidden until the end" with scenarios {
   })
 }
 
+test "nothing that's printed depends on the worn letters, or on how a friend wrote" with scenarios {
+  with_tool(() => {
+    // The third letter wears away, on strip 1. It's guessed each way, and then erased.
+    guesses: List<Str> = ["fill 1 e", "fill 1 l", "fill 2 e", "fill 1 ?", "hint"]
+    turns = guesses + ["swap 1 2", "3 1", "3 3", "dance", "help", "hint", "hint", "hint", "reveal"]
+    one = replies("--seed 1 --strips 3", ["friend", "Meet me at noon."] + turns)
+    other = replies("--seed 1 --strips 3", ["friend", "Melt meat, noon!"] + turns)
+    expect one[..15] == other[..15] and one[14].contains("Reading: ME?TMEATNOON")
+    expect one[15].contains("Meet me at noon.") and other[15].contains("Melt meat, noon!")
+  })
+}
+
 test "a friend may try again, or go back to the puzzle as it was" with scenarios {
   with_tool(() => {
     said = replies("", ["hint", "show", "friend", "Meet at 9", "...", " ", "friend"])
