@@ -15,6 +15,8 @@ pub fn deal(take sentence: Sentence, width: Width?, edit rng: Rng) -> Puzzle {
   claim identical(result.stone.sentence, old sentence)
   claim if width is some(wanted) {
     result.stone.width() == min(wanted, (old sentence).letters.size)
+  } else {
+    result.stone.width() <= 12
   }
 
   claim worn_count(result.stone) <= result.stone.width().ceil_div(3)

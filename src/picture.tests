@@ -1,3 +1,4 @@
+import random
 import unicode
 import ./samples { order_of, puzzle_of, stone_of }
 
@@ -42,6 +43,26 @@ test "every lopsided letter shows its direction, and no other does" {
     expect unicode.display_width(backward) == 3
     expect backward.is_ascii() or style is :unicode
   }
+}
+
+test "a reader who goes by the way that letters face gets the reading that's printed" (
+  width: layout.Width,
+  first_line: Direction,
+  seed: Int,
+) {
+  var strips: List<Size> = List.filled_by(width, strip => strip), rng = random.new(seed)
+  rng.shuffle(edit strips)
+  puzzle = Puzzle(stone_of("BCDEFGJKLNPQRSZ".repeat(3), width, first_line), order_of(strips))
+  lines = draw(puzzle, puzzle.order, [], :ascii)
+  var text = "", is_leftward = first_line is :leftward
+  for line in lines.filter(each => each.starts_with("|")) {
+    letters = line.bytes.filter(byte => byte.is_letter())
+    expect line.count("<") == if is_leftward { letters.size } else { 0 }
+    text.add((if is_leftward { letters.reversed() } else { letters }).utf8_lossy())
+    is_leftward = not is_leftward
+  }
+
+  expect lines.last() == "Reading: {text}" and text.size == 45
 }
 
 test "the picture is the same whatever letter has worn away" (hidden: Letter, style: Style) {

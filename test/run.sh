@@ -13,6 +13,12 @@ expect_text 'Restored, in 1 move with 0 hints!'
 yes hint | head -n 19 | "$PROGRAM" --strips 19 > out
 expect_text 'No strips are left to join.'
 
+# Input that can't be read is reported.
+status=0
+"$PROGRAM" < . > out 2>&1 || status=$?
+[ "$status" = 1 ] || { echo "expected exit code 1, but got $status"; exit 1; }
+expect_text 'ox-plows: "standard input"'
+
 # A friend's sentence has no limit on its length. This one has a million letters, and its strips
 # differ only in the last line, which is the slowest case for telling them apart.
 {
