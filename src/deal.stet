@@ -100,7 +100,6 @@ fn shuffle(take stone: Stone, edit rng: Rng) -> Puzzle {
   }
 
   for a in 0..width {
-    invariant identical(puzzle.stone, old stone) and puzzle.order.strips == dealt.strips
     invariant every x in 0..a {
       every y in 0..a { may_trade_tops(puzzle.stone, dealt, x, y) }
     }
@@ -113,7 +112,6 @@ fn shuffle(take stone: Stone, edit rng: Rng) -> Puzzle {
       if not puzzle.is_arranged() { return puzzle }
       proof arranged_top_fits(puzzle, dealt.column_of(a))
       proof arranged_top_fits(puzzle, dealt.column_of(b))
-      prove may_trade_tops(puzzle.stone, dealt, a, b)
       puzzle.swap(a, b)
     }
   }

@@ -138,8 +138,6 @@ fn Game.find_strips(self, numbers: [Int]) -> List<Strip> {
       and are_distinct(strips)
 
     strip = @find_strip(number)
-    prove @dealt.column_of(strip) == number - 1
-    prove every earlier, other in strips { other != strip or numbers[earlier] == number }
     if strips.has(strip) { fail Refusal.named_twice(number) }
     strips.push(strip)
   }

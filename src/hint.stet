@@ -198,6 +198,4 @@ pub proof fn kinds_go_by_twins(a: Stone, b: Stone) {
   require a.has_same_twins_as(b)
 
   claim identical(kinds_of(a), kinds_of(b))
-
-  prove every strip in 0..a.width() { kinds_of(a)[strip] == kinds_of(b)[strip] }
 }

@@ -52,7 +52,6 @@ pub fn Order.move(edit self, group: [Strip], side: Side, anchor: Strip) {
   match side {
     :before => for at, strip in group {
       invariant others_keep_order(old self, self, group)
-      invariant every done in 0..at { group[done] < @size() }
       invariant if are_distinct(group) {
         every done in 0..at { @distance(group[done], :before, anchor) == at - done }
       }
@@ -64,7 +63,6 @@ pub fn Order.move(edit self, group: [Strip], side: Side, anchor: Strip) {
     }
     :after => for at, strip in reverse group {
       invariant others_keep_order(old self, self, group)
-      invariant every done in at..group.size { group[done] < @size() }
       invariant if are_distinct(group) {
         every done in at..group.size { @distance(group[done], :after, anchor) == done - at + 1 }
       }

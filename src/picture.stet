@@ -42,9 +42,6 @@ pub proof fn views_only_what_shows(a: Puzzle, b: Puzzle) {
   claim identical(view_of(a), view_of(b))
 
   reads_only_what_shows(a, b)
-  prove every line in 0..a.stone.layout.line_count() {
-    identical(marks_on(a, line), marks_on(b, line))
-  }
 }
 
 fn draw_view(view: View, dealt: Order, hints: [Join], style: Style) -> List<Text> {

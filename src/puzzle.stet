@@ -163,7 +163,6 @@ pub proof fn twins_in_place_are_arranged(puzzle: Puzzle) {
   claim puzzle.is_arranged()
 
   twins_read_alike(puzzle, puzzle.stone.layout.line_count() - 1, puzzle.stone.width())
-  each_position_is_read_once(puzzle)
 }
 
 // No order wins while a worn letter has no guess.
@@ -190,10 +189,7 @@ pub proof fn reads_only_what_shows(a: Puzzle, b: Puzzle) {
 
   claim a.reading() == b.reading()
 
-  same_positions(a, b, a.stone.layout.line_count())
-  prove every position: Size { a.mark_for(position) == b.mark_for(position) } by {
-    same_mark(a, b, position)
-  }
+  prove every position: Size { a.mark_for(position) == b.mark_for(position) }
 }
 
 // Where in the sentence each letter comes from, as a reader meets them in the table's top lines.

@@ -26,7 +26,6 @@ proof fn count_in_line(layout: Layout, line: Size, strips: [Strip], position: Si
 
   if strips.last() is some(last) {
     count_in_line(layout, line, strips[..strips.size - 1], position)
-    layouts.position_tells_its_place(layout, line, last)
   }
 }
 
@@ -45,9 +44,7 @@ pub proof fn arranged_top_fits(puzzle: Puzzle, column: Size) {
   spec layout = puzzle.stone.layout
   spec steps = layout.column_at(0, column)
   top_line_is_read_first(puzzle, layout.line_count())
-  layouts.position_tells_its_place(layout, 0, puzzle.order.strips[column])
   prove puzzle.strips_met(0)[steps] == puzzle.order.strips[column]
-  prove puzzle.mark(0, column) == puzzle.reading()[steps]
 }
 
 proof fn top_line_is_read_first(puzzle: Puzzle, lines: Size) {
@@ -93,31 +90,8 @@ proof fn twins_read_alike(puzzle: Puzzle, line: Size, steps: Size) {
     twins_read_alike(puzzle, line, steps - 1)
     spec column = layout.column_at(line, steps - 1)
     spec strip = puzzle.order.strips[column]
-    prove puzzle.strips_met(line)[..steps] == puzzle.strips_met(line)[..steps - 1] + [strip]
     prove puzzle.stone.letter(line, strip) == puzzle.stone.letter(line, column)
   } else if line > 0 {
     twins_read_alike(puzzle, line - 1, layout.width)
-  }
-}
-
-proof fn same_positions(a: Puzzle, b: Puzzle, lines: Size) {
-  require a.looks_like(b), lines <= a.stone.layout.line_count()
-
-  claim a.positions_read(lines) == b.positions_read(lines)
-
-  if lines > 0 { same_positions(a, b, lines - 1) }
-}
-
-proof fn same_mark(a: Puzzle, b: Puzzle, position: Size) {
-  require a.looks_like(b)
-
-  claim a.mark_for(position) == b.mark_for(position)
-
-  spec layout = a.stone.layout
-  if position < layout.letter_count {
-    spec line = layout.line_of(position)
-    spec strip = layout.column_of(position)
-    prove a.stone.worn_lines[strip] == line
-      or a.stone.letter(line, strip) == b.stone.letter(line, strip)
   }
 }
