@@ -21,7 +21,8 @@
 4. Every puzzle can be won, and none is won before I've touched it.
 5. A hint joins two strips that belong together and that I hadn't joined, and hints alone put the
    strips in order.
-6. Nothing gives away the sentence or a worn letter until I win or give up.
+6. Nothing gives away the sentence or a worn letter until I win or give up. (For what can be
+   worked out from hints, see the first open question.)
 7. A mistyped command changes nothing.
 
 ## Other rules
@@ -42,4 +43,4 @@
 - A friend whose sentence is refused is asked again. An empty line goes back to the current stone.
 - An empty command draws the strips again. Commands ignore case and commas.
 - The program exits with 0 after `quit` or the end of input, 1 if it can't read or write, and 2 for
-  a wrong option.
+  a wrong option. If its output is a pipe that closes, it ends quietly with 141.

@@ -40,24 +40,55 @@ stone at the end of the last one.
 of puzzles. `--ascii` draws every mirrored letter like `<R`, for a font that lacks them.
 
 ## What's proved
+**The stone and its reading**
 - Cutting puts every letter position on exactly one strip, and every strip is always on the table
   exactly once.
 - Each line runs the opposite way to the one above, and starts below where that one ended.
+- In any order, the strips are read as they stand, each line in its own direction. The reading has
+  each letter position exactly once, with your guess in place of a worn letter.
 - The puzzle counts as won exactly when its reading is the sentence's letters.
 - The original order with the right guesses wins, and still does if identical strips trade places.
-- A hint's two strips were neighbors in the stone, or are identical to two that were. They weren't
-  joined before the hint, and are after it.
-- A refused move or guess leaves the game as it was.
 
-These cover the calls that return. That the program doesn't crash is only tested, and indexes and
-strip numbers are checked as it runs.
+**Dealing**
+- The stone carries the sentence that it was given, in as many strips as were asked for, or one for
+  each letter if that's fewer.
+- Only carved places wear, on at most one strip in three, rounded up. A letter that's all that tells
+  its strip from another never wears, so strips that look the same are identical.
+- No puzzle starts out won, or with a guess. Its strips are in a wrong order, unless its top line is
+  all one letter.
+
+**Playing**
+- While a game is on, a hint or a reveal is always accepted. A swap, a move or a guess is accepted
+  exactly when it names strips that exist, each once, and a guess's strip is worn. Once the game is
+  over, all five are refused. A refusal leaves the game as it was.
+- A swap trades just the two strips named. A move puts its strips beside the other one, in the order
+  listed, and the rest keep their order. A guess changes only the guess on its strip. A reveal shows
+  the unbroken stone.
+- Nothing changes the stone or a strip's number. Moves, swaps and hints leave your guesses alone.
+- A hint makes a join unless every unworn letter of the reading is already right. Its two strips
+  were neighbors in the stone, or are identical to two that were. They weren't joined before the
+  hint, and are after it.
+- Carrying out any of the five can't crash, short of running out of memory or making 2^56 moves.
+
+**What's hidden** (src/secrecy.stet)
+- The screen has the sentence after a win or a reveal. Until then, neither the screen nor the reply
+  to a swap, a move or a guess depends on the worn letters, or on how the sentence was written.
+- A hint depends on them in only two ways: which strips are identical, and whether the order is
+  already right. Where strips are nearly alike, that can let you work out a worn letter (NOTES.md).
+
+The proofs start from a command or a sentence that has been parsed, and stop at the lines that are
+handed over to be printed. Apart from the one about crashes, they cover the calls that return, and
+none says that a call ends.
 
 ## What's only tested
-- The reading of strips that are out of order, against a simple model, for every order of many
-  small stones.
-- Hints alone put the strips in order, and are withheld only when no strip needs to move. They
+- Hints alone put the strips in order, and are withheld only when guesses alone can win. They
   prefer a pair that you haven't made with identical strips either, and on a stone with no
-  identical strips they undo no correct join.
-- No puzzle starts out won.
-- The picture and its mirrored letters, and that nothing gives away a worn letter or the sentence.
+  identical strips they undo no correct join. A hint's message names the strips that it joined.
+- An ordinary stone loses its full share of letters, and every wrong order gets dealt. A stone whose
+  top line is all one letter is dealt in a wrong order too, if it has one.
+- The picture shows the strips, their numbers and the reading as they are, and mirrors the right
+  letters.
 - Reading commands and friends' sentences, up to a million letters.
+- The loop that reads and prints: a line that isn't a command changes nothing, a friend's typing
+  isn't echoed, and nothing else that's printed gives away a secret.
+- Parsing, dealing and drawing don't crash. Their indexes are checked as the program runs.

@@ -16,7 +16,8 @@ pub fn screens_keep_the_secret(a: Game, b: Game, style: Style) -> Bool {
   first == second and a.summary() == b.summary()
 }
 
-// Nor does a swap, a move or a guess, accepted or refused. By the last claim, nor do any number.
+// Nor does a swap, a move or a guess, accepted or refused. They still differ only in secret
+// afterward, so this holds for a whole series.
 pub proof fn moves_and_guesses_keep_the_secret(a: Game, b: Game, action: Action) {
   require differ_only_in_secret(a, b), action is not (:hint | :reveal)
 
