@@ -24,6 +24,16 @@ test "a whole game" with scenarios {
   })
 }
 
+test "a hint doesn't take back an earlier one" with scenarios {
+  with_tool(() => {
+    // The two Os are twins, and the Y can be joined to either.
+    said = replies("--seed 14159 --strips 11", ["friend", "I love you"] + List.filled(7, "hint"))
+    hints = said.filter(reply => reply.starts_with("Hint:"))
+    for earlier, reply in hints { expect reply.count("=") == earlier + 1 }
+    expect hints[hints.size - 1].contains("Restored")
+  })
+}
+
 test "a mistake is explained, and changes nothing" with scenarios {
   with_tool(() => {
     said = replies("--seed 1", ["show", "dance", "swap 1 10", "2 3 2", "fill 1 a", "show"])
