@@ -72,6 +72,14 @@ pub fn Game.act(edit self, action: Action) -> Text? {
   claim if succeeds { @is_revealed == (action is :reveal) }
   claim if action is not (:fill(_, _) | :reveal) { @puzzle.guesses == old @puzzle.guesses }
   claim if action is not :hint { @hints == old @hints }
+
+  // No hint parts two strips that have = between them.
+  claim if action is :hint {
+    every join in old @hints {
+      if (old self).is_marked(join) { @is_marked(join) }
+    }
+  }
+
   claim if succeeds {
     @move_count == old @move_count + Int(action is :swap(_, _) | :move(_, _, _))
   }
@@ -178,6 +186,11 @@ spec fn is_carried_out(action: Action, was: Game, now: Game) -> Bool {
       and now.puzzle.order.are_joined(join.left, join.right)
     :reveal => now.puzzle.looks_unbroken()
   }
+}
+
+// The picture has = between these two strips.
+spec fn Game.is_marked(self, join: Join) -> Bool {
+  @hints.has(join) and @puzzle.order.are_joined(join.left, join.right)
 }
 
 spec fn Game.has_strip(self, number: Int) -> Bool { 1 <= number <= @puzzle.stone.width() }

@@ -1,3 +1,5 @@
+import random
+import ./deal
 import ./order { Side }
 import ./samples { puzzle_of }
 import ./sentence { Letter }
@@ -86,5 +88,35 @@ test "whatever is played, the sentence shows just when the reading is right" (st
     _ = game.act(action) catch _ { continue }
     screen = game.screen()
     expect screen.contains("Dig the") == screen.contains("Reading: DiGTHEGRAVEDEEP")
+  }
+}
+
+// Returns the numbers on each side of every = above the strips.
+fn Game.marked_on_screen(self) -> Set<(Text, Text)> {
+  words = @show(:ascii)[0].replace("=", " = ").words().map(word => "{word}")
+  var pairs = Set<(Text, Text)>()
+  for at, word in words {
+    if word == "=" { pairs.add((words[at - 1], words[at + 1])) }
+  }
+
+  pairs
+}
+
+test "on stones full of twins, each hint adds a = and takes none away" (seed: Int) {
+  var rng = random.new(seed)
+  for width in 4..=19 {
+    text = List.filled_by(width + rng.below(4), _ => "{Char(u8(65 + rng.below(3)))}").join("")
+    var game = Game(deal.deal(sentence.parse(text), width, edit rng))
+    while not game.puzzle.is_arranged() {
+      before = game.marked_on_screen()
+      _ = game.act(:hint)
+      after = game.marked_on_screen()
+      expect after.has_all(before) and after.size > before.size
+
+      // Now and then the player parts a pair, or makes one.
+      if rng.chance(0.3) {
+        _ = game.act(:swap(1 + rng.below(width), 1 + rng.below(width))) catch _ { none }
+      }
+    }
   }
 }
