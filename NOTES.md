@@ -19,8 +19,8 @@
 2. The lines run alternately left and right, and a lopsided letter faces the way its line runs.
 3. I win exactly when the reading is the original text, even if identical strips have traded places.
 4. Every puzzle can be won, and none is won before I've touched it.
-5. A hint joins two strips that belong together and that I hadn't joined, and hints alone put the
-   strips in order.
+5. A hint joins two strips that belong together and that I hadn't joined. It never parts two
+   strips marked with `=`, and hints alone put the strips in order.
 6. Nothing gives away the sentence or a worn letter until I win or give up. (For what can be
    worked out from hints, see the first open question.)
 7. A mistyped command changes nothing.
@@ -37,6 +37,8 @@
   lower case, and isn't judged until the whole reading is right.
 - A hint brings along the strips that are correctly joined to the right of the one it moves. It
   never gives a worn letter. When there's nothing to join it says so, and isn't counted.
+- If the player parts a hint's strips, a later hint may join their twins instead. The first pair
+  then gets no `=` when it's put back together.
 - Swaps, moves and joins count as moves. Guesses and hints don't.
 - A won or revealed stone can't be changed. `new` and `friend` drop the current one without asking.
 - The program uses all of its own sentences before it repeats any.

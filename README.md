@@ -68,6 +68,7 @@ of puzzles. `--ascii` draws every mirrored letter like `<R`, for a font that lac
 - A hint makes a join unless every unworn letter of the reading is already right. Its two strips
   were neighbors in the stone, or are identical to two that were. They weren't joined before the
   hint, and are after it.
+- No hint parts two strips that have `=` between them.
 - Carrying out any of the five can't crash, short of running out of memory or making 2^56 moves.
 
 **What's hidden** (src/secrecy.stet)

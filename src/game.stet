@@ -2,7 +2,7 @@
 part secrecy
 
 import ./command { Action }
-import ./hint { Join }
+import ./hint { Hints }
 import ./order { Order, are_distinct, is_moved, is_swapped }
 import ./picture { Style }
 import ./puzzle { Puzzle }
@@ -11,11 +11,11 @@ import ./stone { Strip }
 pub type Game {
   puzzle: Puzzle,
   dealt: Order,
-  hints: List<Join> = [],
+  hints: Hints,
   move_count: Size = 0,
   is_revealed: Bool = false,
 }
-  claim @dealt.size() == @puzzle.stone.width()
+  claim @dealt.size() == @puzzle.stone.width() and @hints.are_for(@puzzle.stone)
   // The stone never changes, and nor does a strip's number.
   claim every method {
     identical(@puzzle.stone, old @puzzle.stone) and identical(@dealt, old @dealt)
@@ -35,7 +35,7 @@ pub fn Refusal.message(self) -> Text {
 pub fn Game.new(take puzzle: Puzzle) -> Game {
   claim identical(result.puzzle, old puzzle) and result.is_over() == (old puzzle).is_won()
 
-  Game { dealt: puzzle.order, puzzle }
+  Game { dealt: puzzle.order, hints: Hints(puzzle.stone.width()), puzzle }
 }
 
 pub fn Game.is_over(self) -> Bool { @is_revealed or @puzzle.is_won() }
@@ -51,14 +51,14 @@ pub fn Game.show(self, style: Style) -> List<Text> {
   claim if @is_revealed or @puzzle.is_won() {
     result.has("    {@puzzle.stone.sentence.text}")
   } else {
-    result == picture.draw(@puzzle, @dealt, @hints, style)
+    result == picture.draw(@puzzle, @dealt, @hints.current(), style)
   }
 
-  lines = picture.draw(@puzzle, @dealt, @hints, style)
+  lines = picture.draw(@puzzle, @dealt, @hints.current(), style)
   if not @is_over() { return lines }
 
   moves = @move_count.with_noun("move", "moves")
-  hints = @hints.size.with_noun("hint", "hints")
+  hints = @hints.given.size.with_noun("hint", "hints")
   verdict = if @is_revealed { "It said:" } else { "Restored, in {moves} with {hints}!" }
   lines + ["", verdict, "    {@puzzle.stone.sentence.text}", "", "Type new, friend or quit."]
 }
@@ -75,7 +75,7 @@ pub fn Game.act(edit self, action: Action) -> Text? {
 
   // No hint parts two strips that have = between them.
   claim if action is :hint {
-    every join in old @hints {
+    every join in old @hints.given {
       if (old self).is_marked(join) { @is_marked(join) }
     }
   }
@@ -115,10 +115,9 @@ pub fn Game.act(edit self, action: Action) -> Text? {
 fn Game.count_move(edit self) { @move_count += 1 }
 
 fn Game.give_hint(edit self) -> Text {
-  join = hint.give(edit @puzzle)
+  join = @hints.give(edit @puzzle)
     else return "No strips are left to join. Only a worn letter is missing or wrong."
 
-  @hints.push(join)
   left = picture.number(@dealt, join.left)
   right = picture.number(@dealt, join.right)
   "Hint: strip {right} joins on to the right of strip {left}."
@@ -179,19 +178,16 @@ spec fn is_carried_out(action: Action, was: Game, now: Game) -> Bool {
     :fill(number, guess) => identical(now.puzzle.order, was.puzzle.order)
       and now.puzzle.guesses == was.puzzle.guesses.with_item_at(was.strip_numbered(number), guess)
     :hint if was.puzzle.is_arranged() => identical(now, was)
-    :hint => now.hints.last() is some(join)
-      and now.hints == was.hints + [join]
+    :hint => now.hints.given.last() is some(join)
+      and now.hints.given == was.hints.given + [join]
       and hint.belong_together(was.puzzle.stone, join)
       and not was.puzzle.order.are_joined(join.left, join.right)
-      and now.puzzle.order.are_joined(join.left, join.right)
+      and now.is_marked(join)
     :reveal => now.puzzle.looks_unbroken()
   }
 }
 
-// The picture has = between these two strips.
-spec fn Game.is_marked(self, join: Join) -> Bool {
-  @hints.has(join) and @puzzle.order.are_joined(join.left, join.right)
-}
+spec fn Game.is_marked(self, join: hint.Join) -> Bool { @hints.is_marked(join, @puzzle.order) }
 
 spec fn Game.has_strip(self, number: Int) -> Bool { 1 <= number <= @puzzle.stone.width() }
 

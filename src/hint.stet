@@ -1,31 +1,52 @@
 // A hint joins two strips that belong together and that the player hasn't joined.
 //
 // Twins give a stone several solutions, and a join is only right or wrong in one of them. So a hint
-// first finds the solution that the player is closest to, and then makes a join of that one.
-import ./order as orders { Order }
+// first finds a solution that the player is close to, and then makes a join of that one. That
+// solution has every join that's still marked from an earlier hint.
+import ./order as orders { Order, is_moved }
 import ./puzzle { Puzzle, twins_in_place_are_arranged }
 import ./stone { Stone, Strip }
 
 pub data Join { left: Strip, right: Strip }
 
+// The hints that have been given on one stone, and the solution that the latest one came from.
+pub type Hints { pub readonly given: List<Join>, pub readonly solution: Order }
+
+pub fn Hints.new(width: Size) -> Hints { Hints { given: [], solution: orders.original(width) } }
+
+// Once the player has parted a hint's strips, a later hint may join their twins instead. This
+// returns the hints that haven't been overtaken like that.
+pub fn Hints.current(self) -> List<Join> { joins_on(@solution, @given) }
+
 // Makes one join, or returns none if the strips need no more moving. The right strip brings along
 // those that are correctly joined to it, so the hint doesn't undo the player's work.
-pub fn give(edit puzzle: Puzzle) -> Join? {
+pub fn Hints.give(edit self, edit puzzle: Puzzle) -> Join? {
+  proved require @are_for(puzzle.stone)
   claim never panics
+  claim @are_for(puzzle.stone)
   claim (result is none) == (old puzzle).is_arranged()
-  claim if result is none { identical(puzzle, old puzzle) }
+  claim if result is none { identical(puzzle, old puzzle) and identical(self, old self) }
   claim if result is some(join) {
     not (old puzzle).order.are_joined(join.left, join.right)
-      and puzzle.order.are_joined(join.left, join.right)
+      and @is_marked(join, puzzle.order)
+      and @given == old @given + [join]
   }
 
   claim if result is some(join) { belong_together((old puzzle).stone, join) }
   claim identical(puzzle.stone, (old puzzle).stone) and puzzle.guesses == (old puzzle).guesses
+  claim every join in old @given {
+    if (old self).is_marked(join, (old puzzle).order) { @is_marked(join, puzzle.order) }
+  }
 
   if puzzle.is_arranged() { return none }
 
   kinds = kinds_of(puzzle.stone)
-  closest = closest_solution(puzzle.order, kinds)
+  prove every column, strip in @solution.strips { kinds[strip] == kinds[column] } by {
+    prove puzzle.stone.are_twins(strip, kinds[column])
+      and puzzle.stone.are_twins(column, kinds[strip])
+  }
+
+  closest = @next_solution(puzzle.order, kinds)
   solution = closest.strips
   prove every column, strip in solution { puzzle.stone.are_twins(strip, column) }
   proof some_join_is_missing(puzzle, solution)
@@ -38,7 +59,49 @@ pub fn give(edit puzzle: Puzzle) -> Join? {
   end = end_of_run(puzzle.order, solution, column)
   prove every at, strip in solution { closest.column_of(strip) == at }
   puzzle.move(solution[column..end], :after, solution[column - 1])
-  Join { left: solution[column - 1], right: solution[column] }
+  prove every kept in @given {
+    if @is_marked(kept, (old puzzle).order) { puzzle.order.are_joined(kept.left, kept.right) }
+  } by {
+    run_moves_whole((old puzzle).order, puzzle.order, closest, column, end, kept)
+  }
+
+  join = Join { left: solution[column - 1], right: solution[column] }
+  @given.push(join)
+  @solution = closest
+  join
+}
+
+// Goes by the table alone if that keeps every marked join. Otherwise it starts from the last
+// solution, which has them all.
+fn Hints.next_solution(self, table: Order, kinds: [Strip]) -> Order {
+  proved require kinds.size == table.size(), is_solution(@solution, kinds)
+  claim is_solution(result, kinds)
+  claim every join in @given {
+    if @is_marked(join, table) { result.are_joined(join.left, join.right) }
+  }
+
+  marked = joins_on(table, @current())
+  closest = closest_solution(table, kinds, orders.original(table.size()), keeping: [])
+  if has_joins(closest, marked) { return closest }
+  closest_solution(table, kinds, @solution, keeping: marked)
+}
+
+// The picture has = between these two strips.
+pub spec fn Hints.is_marked(self, join: Join, table: Order) -> Bool {
+  @current().has(join) and table.are_joined(join.left, join.right)
+}
+
+pub spec fn Hints.are_for(self, stone: Stone) -> Bool {
+  @solution.size() == stone.width()
+    and every column, strip in @solution.strips { stone.are_twins(strip, column) }
+}
+
+fn joins_on(order: Order, joins: [Join]) -> List<Join> {
+  joins.filter(join => order.are_joined(join.left, join.right))
+}
+
+fn has_joins(order: Order, joins: [Join]) -> Bool {
+  joins.all(join => order.are_joined(join.left, join.right))
 }
 
 // The two strips, or twins of theirs, stood side by side in the unbroken stone.
@@ -66,24 +129,34 @@ fn kinds_of(stone: Stone) -> List<Strip> {
   kinds
 }
 
-// Finds a place in the stone for each run of strips on the table, the longest runs first.
-fn closest_solution(table: Order, kinds: [Strip]) -> Order {
-  require kinds.size == table.size()
-  claim is_solution(result, kinds)
+// Finds a place in the stone for each run of strips on the table, the longest runs first. It passes
+// over a place that would cost the solution a join that it has to keep.
+fn closest_solution(table: Order, kinds: [Strip], start: Order, keeping: [Join]) -> Order {
+  proved require kinds.size == table.size(), is_solution(start, kinds), has_joins(start, keeping)
+  claim never panics
+  claim is_solution(result, kinds) and has_joins(result, keeping)
 
   width = table.size()
-  var solution = orders.original(width), settled = Set<Strip>()
+  var solution = start, settled = Set<Strip>()
   for length in reverse 2..width + 1 {
     for home in 0..width - length + 1 {
       rivals = solution.strips[home..home + length]
       if rivals.any(strip => settled.has(strip)) { continue }
-      run = find_run(table, kinds, kinds[home..home + length], settled) else continue
-      for at, strip in run {
-        // Only twins are ever swapped.
-        invariant is_solution(solution, kinds)
+      for run in find_runs(table, kinds, kinds[home..home + length], settled) {
+        prove run.size == length and every strip in run { strip < width }
+        var tried = solution
+        for at, strip in run {
+          // Only twins are ever swapped.
+          invariant is_solution(tried, kinds)
 
-        solution.swap(strip, solution.strips[home + at])
-        settled.add(strip)
+          prove run[at] < width and tried.size() == width
+          tried.swap(strip, tried.strips[home + at])
+        }
+
+        if not has_joins(tried, keeping) { continue }
+        solution = tried
+        settled.extend(run)
+        break
       }
     }
   }
@@ -96,24 +169,30 @@ spec fn is_solution(order: Order, kinds: [Strip]) -> Bool {
     and every column, strip in order.strips { strip < kinds.size and kinds[strip] == kinds[column] }
 }
 
-// Finds neighbors on the table that are of the wanted kinds and aren't settled yet. Ties go by
-// strip and not by column, so that moving a run doesn't change which one is picked.
-fn find_run(table: Order, kinds: [Strip], wanted: [Strip], settled: Set<Strip>) -> List<Strip>? {
-  claim if result is some(run) {
+// Finds neighbors on the table that are of the wanted kinds and aren't settled yet. They're listed
+// by strip and not by column, so that moving a run doesn't change which one is picked.
+fn find_runs(
+  table: Order,
+  kinds: [Strip],
+  wanted: [Strip],
+  settled: Set<Strip>,
+) -> List<List<Strip>> {
+  claim every run in result {
     run.size == wanted.size
       and every at, strip in run { strip < kinds.size and kinds[strip] == wanted[at] }
   }
 
+  var runs = List<List<Strip>>()
   for first in 0..table.size() {
     start = table.column_of(first)
     if start + wanted.size > table.size() { continue }
     run = table.strips[start..start + wanted.size]
     if every at, strip in run { kinds[strip] == wanted[at] and not settled.has(strip) } {
-      return run
+      runs.push(run)
     }
   }
 
-  none
+  runs
 }
 
 // Returns a column of the solution whose strip isn't yet joined to the one on its left. If it can,
@@ -145,6 +224,7 @@ fn choose_gap(table: Order, solution: [Strip], kinds: [Strip]) -> Size {
 fn end_of_run(table: Order, solution: [Strip], start: Size) -> Size {
   require start < solution.size
   claim start < result <= solution.size
+  claim result == solution.size or not table.are_joined(solution[result - 1], solution[result])
 
   var end = start + 1
   while end < solution.size and table.are_joined(solution[end - 1], solution[end]) { end += 1 }
@@ -191,6 +271,50 @@ proof fn joins_make_a_run(table: Order, strips: [Strip], at: Size) {
   claim table.column_of(strips[at]) == table.column_of(strips[0]) + at
 
   if at > 0 { joins_make_a_run(table, strips, at - 1) }
+}
+
+// Moving a whole run of a solution to its place parts none of that solution's joins.
+proof fn run_moves_whole(
+  was: Order,
+  now: Order,
+  solution: Order,
+  start: Size,
+  end: Size,
+  join: Join,
+) {
+  spec strips = solution.strips
+
+  require solution.size() == was.size(), 1 <= start < end <= solution.size()
+  require not was.are_joined(strips[start - 1], strips[start])
+  require end == strips.size or not was.are_joined(strips[end - 1], strips[end])
+  require is_moved(was, now, strips[start..end], :after, strips[start - 1])
+
+  claim if solution.are_joined(join.left, join.right) and was.are_joined(join.left, join.right) {
+    now.are_joined(join.left, join.right)
+  }
+
+  if solution.are_joined(join.left, join.right) and was.are_joined(join.left, join.right) {
+    spec at = solution.column_of(join.right)
+    prove at >= 1 and strips[at - 1] == join.left
+    if start < at < end {
+      prove strips[start..end][at - start] == join.right
+        and strips[start..end][at - start - 1] == join.left
+      prove now.column_of(join.right) == now.column_of(join.left) + 1
+    } else {
+      prove at != start and at != end
+      prove solution.column_of(join.left) == at - 1
+      prove solution.column_of(strips[start - 1]) == start - 1
+      prove every step, strip in strips[start..end] { solution.column_of(strip) == start + step }
+      orders.bystanders_stay_joined(
+        was,
+        now,
+        strips[start..end],
+        strips[start - 1],
+        join.left,
+        join.right,
+      )
+    }
+  }
 }
 
 // The strips' kinds are all that a hint takes from the stone, and they only say which are twins.

@@ -4,9 +4,14 @@ import ./layout { Width }
 import ./samples { all_orders, order_of, puzzle_of, two_letter_sentences }
 import ./sentence
 
+fn first_hint(edit puzzle: Puzzle) -> Join? {
+  var hints = Hints(puzzle.stone.width())
+  hints.give(edit puzzle)
+}
+
 fn hinted(text: Str, strips: [Strip]) -> (Join?, List<Strip>) {
   var puzzle = puzzle_of(text, strips)
-  join = give(edit puzzle)
+  join = first_hint(edit puzzle)
   (join, puzzle.order.strips)
 }
 
@@ -22,13 +27,31 @@ expect hinted("abac", [2, 1, 0, 3]) == (none, [2, 1, 0, 3])
 
 test "there's nothing to join when only a worn letter is left" {
   var puzzle = puzzle_of("abc def", [0, 1, 2], worn: [(0, 1)])
-  expect give(edit puzzle) is none and not puzzle.is_won()
+  expect first_hint(edit puzzle) is none and not puzzle.is_won()
 }
 
 test "a hint still helps when every pair is right and the text is wrong" {
   var puzzle = puzzle_of("abaca", [0, 3, 2, 1, 4])
-  expect give(edit puzzle) is not none
+  expect first_hint(edit puzzle) is not none
   expect_hints_to_finish(puzzle)
+}
+
+test "after a hint, the player may still let twins trade places" {
+  var puzzle = puzzle_of("see the sea", [1, 2, 5, 7, 8, 4, 3, 0, 6]), hints = Hints(9)
+  first = Join { left: 0, right: 1 }
+  expect hints.give(edit puzzle) == first
+
+  // Each table reads SEA SEETHE. One has used the hint's SE for SEA, and the other has parted it.
+  is_kept = each(true, false)
+  strips: List<Strip> = if is_kept {
+    [0, 1, 8, 6, 5, 2, 3, 4, 7]
+  } else {
+    [6, 7, 8, 0, 5, 2, 3, 4, 1]
+  }
+
+  puzzle.move(strips[1..], :after, strips[0])
+  expect hints.give(edit puzzle) == Join { left: strips[8], right: strips[0] } and puzzle.is_won()
+  expect hints.current().has(first) == is_kept
 }
 
 // Describes each pair of neighbors by the letters on its two strips.
@@ -45,10 +68,11 @@ fn pairs(stone: Stone, strips: [Strip]) -> List<Text> {
 fn expect_hints_to_finish(take puzzle: Puzzle) {
   stone = copy puzzle.stone
   wanted = pairs(stone, orders.original(stone.width()).strips)
+  var hints = Hints(stone.width())
   for _ in 1..stone.width() {
     made = pairs(stone, puzzle.order.strips)
     missing = wanted.filter(pair => made.count(p => p == pair) < wanted.count(p => p == pair))
-    join = give(edit puzzle) else break
+    join = hints.give(edit puzzle) else break
     pair = pairs(stone, [join.left, join.right])[0]
     expect wanted.has(pair)
     expect missing.has(pair) or missing.is_empty()
@@ -81,7 +105,7 @@ test "with no twins, a hint adds a correct join and undoes none" {
   for strips in all_orders(6).filter(strips => not strips.is_sorted()) {
     before = puzzle_of("as the ox plows", strips)
     var after = copy before
-    join = give(edit after) else panic("the strips are out of order")
+    join = first_hint(edit after) else panic("the strips are out of order")
     expect join.right == join.left + 1 and not before.order.are_joined(join.left, join.right)
     expect after.order.are_joined(join.left, join.right)
     for strip in 1..6 {
@@ -110,7 +134,7 @@ test "a hint is withheld only from a player who can win without moving a strip" 
     for strips in all_orders(4) {
       var puzzle = Puzzle(stone, order_of(strips))
       can_win = can_win_by_guessing(puzzle, 0)
-      expect (give(edit puzzle) is none) == can_win
+      expect (first_hint(edit puzzle) is none) == can_win
     }
   }
 }

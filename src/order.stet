@@ -108,6 +108,34 @@ pub spec fn is_moved(was: Order, now: Order, group: [Strip], side: Side, anchor:
   stands_beside(now, group, side, anchor) and others_keep_order(was, now, group)
 }
 
+// Setting a group down after the anchor parts no two other strips.
+pub proof fn bystanders_stay_joined(
+  was: Order,
+  now: Order,
+  group: [Strip],
+  anchor: Strip,
+  left: Strip,
+  right: Strip,
+) {
+  require is_moved(was, now, group, :after, anchor), was.are_joined(left, right)
+  require left != anchor, not group.has(left), not group.has(right)
+
+  claim now.are_joined(left, right)
+
+  prove was.column_of(right) == was.column_of(left) + 1
+  prove now.column_of(left) < now.column_of(right)
+
+  spec next = now.strips[now.column_of(left) + 1]
+  prove now.column_of(next) == now.column_of(left) + 1
+  if group.find(next) is some(at) {
+    prove now.distance(next, :after, anchor) == at + 1
+    prove at == 0 or now.distance(group[at - 1], :after, anchor) == at
+  }
+
+  prove not group.has(next)
+  prove next == right
+}
+
 spec fn stands_beside(order: Order, group: [Strip], side: Side, anchor: Strip) -> Bool {
   anchor < order.size() and every at, strip in group {
     strip < order.size()
