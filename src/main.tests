@@ -79,6 +79,18 @@ test "each reply and prompt is shown before the next line is read" with scenario
   })
 }
 
+test "it ends quietly with 141 once nobody reads its output" with scenarios {
+  with_tool(() => {
+    process = start_command("")
+    expect becomes_true(1s, () => process.stdout().ends_with("\n> "))
+    process.close_output()
+    process.type_text(each("show\n", "hint\n", "dance\n", "help\n", "new\n", "friend\n", ""))
+    process.close_input()
+    expect process.wait_for_exit(1s) == 141
+    expect process.stderr() == ""
+  })
+}
+
 test "a friend's sentence stays hidden until the end" with scenarios {
   with_tool(() => {
     said = replies("", ["friend", "Meet me at the café, at noon!", "hint", "reveal"])

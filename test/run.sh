@@ -19,6 +19,20 @@ status=0
 [ "$status" = 1 ] || { echo "expected exit code 1, but got $status"; exit 1; }
 expect_text 'ox-plows: "standard input"'
 
+# So is output that can't be written, even its last byte. The file may grow to 16 blocks of 512.
+size=$("$PROGRAM" --seed 1 < /dev/null | wc -c)
+head -c $((16 * 512 - size + 1)) /dev/zero > nearly-full
+status=0
+(trap '' XFSZ; ulimit -f 16; exec "$PROGRAM" --seed 1 < /dev/null >> nearly-full 2> out) || status=$?
+[ "$status" = 1 ] || { echo "expected exit code 1, but got $status"; exit 1; }
+expect_text 'ox-plows: "standard output"'
+
+# A reader that leaves is no error. It takes many runs to leave at each point of the output.
+for _ in $(seq 200); do
+  { yes show 2> /dev/null | "$PROGRAM" 2>> endings || echo "$?" >> endings; } | head -n 1 > out
+done
+[ "$(sort -u endings)" = 141 ] || { echo "expected only 141, but got $(sort -u endings)"; exit 1; }
+
 # A friend's sentence has no limit on its length. This one has a million letters, and its strips
 # differ only in the last line, which is the slowest case for telling them apart.
 {
