@@ -60,6 +60,9 @@ fn Session.print_help(self) {
 }
 
 fn Session.play(edit self) {
+  // A write that fails has to reach main, which chooses the exit code. A plain print's wouldn't.
+  claim never uses Console except [io.write_stdout, terminal.read_secret]
+
   var input = io.stdin()
   @print_help()
   var game = @start_own()
