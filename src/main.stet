@@ -23,6 +23,8 @@ data Options {
 
 Options is cli.Cli
 
+fn say(text: Str) { io.write_stdout("{text}\n") }
+
 type Session { options: Options, rng: Rng, deck: Deck }
 
 fn Session.style(self) -> Style {
@@ -33,20 +35,20 @@ fn Session.start_own(edit self) -> Game { @start(@deck.draw(edit @rng)) }
 
 fn Session.start(edit self, take sentence: Sentence) -> Game {
   game = Game(deal.deal(sentence, @options.strips, edit @rng))
-  Console.print(game.summary())
+  say(game.summary())
   @show(game)
   game
 }
 
 fn Session.show(self, game: Game) {
-  Console.print("")
-  for line in game.show(@style()) { Console.print(line) }
-  Console.print("")
+  say("")
+  say(game.show(@style()).join("\n"))
+  say("")
 }
 
 fn Session.print_help(self) {
   mirrored = if @options.ascii { "<R and <G" } else { "Я and <G" }
-  Console.print("""
+  say("""
     AS THE OX PLOWS
 
     An inscription has broken into upright strips. It has no spaces, and each line
@@ -54,9 +56,9 @@ fn Session.print_help(self) {
     so their line is read from right to left. [?] is a letter that has worn away.
     Put the strips in order and restore those letters, until the reading is right.
     """)
-  Console.print("")
-  for line in command.help.lines() { Console.print("  {line}") }
-  Console.print("")
+  say("")
+  for line in command.help.lines() { say("  {line}") }
+  say("")
 }
 
 fn Session.play(edit self) {
@@ -68,9 +70,9 @@ fn Session.play(edit self) {
   var game = @start_own()
   loop {
     io.write_stdout("> ")
-    line = input.read_line() else return Console.print("")
+    line = input.read_line() else return say("")
     typed = command.parse(line) catch mistake {
-      Console.print(mistake.message)
+      say(mistake.message)
       continue
     }
 
@@ -81,7 +83,7 @@ fn Session.play(edit self) {
       :friend => match ask_friend(edit input) {
         :gave(text) => game = @start(text)
         :declined => @show(game)
-        :left => return Console.print("")
+        :left => return say("")
       }
       :help => @print_help()
       :quit => return
@@ -90,8 +92,8 @@ fn Session.play(edit self) {
 }
 
 fn Session.act(self, edit game: Game, action: command.Action) {
-  remark = game.act(action) catch refusal { return Console.print(refusal.message()) }
-  if remark is some(text) { Console.print(text) }
+  remark = game.act(action) catch refusal { return say(refusal.message()) }
+  if remark is some(text) { say(text) }
   @show(game)
 }
 
@@ -99,17 +101,17 @@ type FriendsAnswer = gave(Sentence) | declined | left
 
 // Asks until the friend gives a sentence that can be carved, or an empty line.
 fn ask_friend(edit input: io.Reader) -> FriendsAnswer {
-  Console.print("Friend, type a sentence. It won't be shown. An empty line goes back.")
+  say("Friend, type a sentence. It won't be shown. An empty line goes back.")
   loop {
     typed = read_unseen(edit input) catch system.FsError.too_large {
-      Console.print("The sentence has to be on one line.")
+      say("The sentence has to be on one line.")
       continue
     }
 
     line = typed else return :left
     if line.trim().is_empty() { return :declined }
     parsed = sentence.parse(line) catch problem {
-      Console.print(problem.message())
+      say(problem.message())
       continue
     }
 
@@ -129,6 +131,10 @@ fn main() -> u8 {
   options = cli.read<Options>("ox-plows") catch e { return cli.report(e) }
   rng = random.new(options.seed else Random.below(Int.max_value()))
   var session = Session { options, rng, deck: Deck() }
-  session.play() catch e { return io.report(1, "ox-plows: {e}") }
+  session.play() catch e {
+    if e is io.Error { reason: :closed, .. } { return 141 }
+    return io.report(1, "ox-plows: {e}")
+  }
+
   0
 }
