@@ -5,6 +5,7 @@ expect carved("  Don't—stop!\t“Now” ") == "DONTSTOPNOW"
 expect carved("Café Straße") == "CAFESTRASSE"
 expect carved("Cafe\u{301}") == "CAFE"
 expect carved("I") == "I"
+expect carved("ⓗⓔⓛⓛⓞ there") == "HELLOTHERE"
 
 expect parse(" Turn,\t ox! ").text == "Turn, ox!"
 
@@ -13,6 +14,7 @@ expect parse("?! ...") fails :no_letters
 expect parse("I have 3 oxen") fails :cannot_carve('3')
 expect parse("half is ½") fails :cannot_carve('½')
 expect parse("ox βους") fails :cannot_carve('β')
+expect parse("🅷🅴🅻🅻🅾 there") fails :cannot_carve('🅷')
 expect parse("ox\u{1b}[2J") fails :not_text
 expect parse([0x41, 0xff]) fails :not_text
 
