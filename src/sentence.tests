@@ -27,3 +27,21 @@ test "every ASCII letter is kept, in order" (bytes: List<u8>) {
     expect carved(line.utf8_lossy()).bytes == letters
   }
 }
+
+test "no character of Unicode is left out if it's written with a letter" {
+  set_time_limit(120s)
+  letters = unicode.property_ranges("Alphabetic") else panic("Unicode has this property")
+  var codes = Set<Int>()
+  for range in letters.chunks(2) {
+    for code in range[0]..=range[1] { codes.add(code) }
+  }
+
+  for code in 0..=0x10ffff {
+    char = Char.of(u32(code)) else continue
+    sentence = parse("a{char}") catch _ { continue }
+    if sentence.letters.size > 1 { continue }
+    for part in unicode.nfkd("{char}").chars {
+      expect not codes.has(Int(part)) or unicode.category(part).label.starts_with("M")
+    }
+  }
+}
