@@ -42,6 +42,7 @@
 - Swaps, moves and joins count as moves. Guesses and hints don't.
 - A won or revealed stone can't be changed. `new` and `friend` drop the current one without asking.
 - The program uses all of its own sentences before it repeats any.
+- A symbol that's made of letters, such as ⓗ or ™, is carved as those letters, or else refused.
 - A friend whose sentence is refused is asked again. An empty line goes back to the current stone.
 - An empty command draws the strips again. Commands ignore case and commas.
 - The program exits with 0 after `quit` or the end of input, 1 if it can't read or write, and 2 for

@@ -18,8 +18,8 @@ pub fn Problem.message(self) -> Text {
   }
 }
 
-// Leaves out spaces, punctuation and accents. A digit or a letter of another alphabet is refused,
-// because leaving it out would change what the sentence says.
+// Leaves out spaces, punctuation, symbols and accents. A digit or a letter of another alphabet is
+// refused, because leaving it out would change what the sentence says.
 pub fn parse(line: [u8]) -> Sentence {
   written = line.utf8() else fail Problem.not_text
   text = unicode.words(written).join(" ")
@@ -39,6 +39,14 @@ pub fn parse(line: [u8]) -> Sentence {
 fn is_spoken(char: Char) -> Bool {
   unicode.is_letter(char)
     or unicode.category(char) is :decimal_number | :letter_number | :other_number
+    or is_lettered_symbol(char)
+}
+
+// Unicode counts ⓗ and ™ as symbols. It gives the plain letters for all but the filled-in ones.
+fn is_lettered_symbol(char: Char) -> Bool {
+  if not unicode.is_punctuation_or_symbol(char) { return false }
+  char is '🅐'..='🅩' | '🅰'..='🆉'
+    or unicode.nfkd("{char}").char_list().any(part => unicode.is_letter(part))
 }
 
 // Returns the plain capitals for a character, such as E for é and SS for ß, if it has any.
