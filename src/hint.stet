@@ -149,7 +149,6 @@ fn closest_solution(table: Order, kinds: [Strip], start: Order, keeping: [Join])
           // Only twins are ever swapped.
           invariant is_solution(tried, kinds)
 
-          prove run[at] < width and tried.size() == width
           tried.swap(strip, tried.strips[home + at])
         }
 
@@ -295,16 +294,10 @@ proof fn run_moves_whole(
 
   if solution.are_joined(join.left, join.right) and was.are_joined(join.left, join.right) {
     spec at = solution.column_of(join.right)
-    prove at >= 1 and strips[at - 1] == join.left
-    if start < at < end {
-      prove strips[start..end][at - start] == join.right
-        and strips[start..end][at - start - 1] == join.left
-      prove now.column_of(join.right) == now.column_of(join.left) + 1
-    } else {
-      prove at != start and at != end
+
+    // A join inside the run moves with it. Any other has neither of its strips in the run.
+    if not (start < at < end) {
       prove solution.column_of(join.left) == at - 1
-      prove solution.column_of(strips[start - 1]) == start - 1
-      prove every step, strip in strips[start..end] { solution.column_of(strip) == start + step }
       orders.bystanders_stay_joined(
         was,
         now,

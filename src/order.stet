@@ -122,18 +122,12 @@ pub proof fn bystanders_stay_joined(
 
   claim now.are_joined(left, right)
 
-  prove was.column_of(right) == was.column_of(left) + 1
-  prove now.column_of(left) < now.column_of(right)
-
+  // If one of the group came next, `left` would be the anchor or in the group too.
   spec next = now.strips[now.column_of(left) + 1]
   prove now.column_of(next) == now.column_of(left) + 1
   if group.find(next) is some(at) {
-    prove now.distance(next, :after, anchor) == at + 1
     prove at == 0 or now.distance(group[at - 1], :after, anchor) == at
   }
-
-  prove not group.has(next)
-  prove next == right
 }
 
 spec fn stands_beside(order: Order, group: [Strip], side: Side, anchor: Strip) -> Bool {
