@@ -66,8 +66,8 @@ of puzzles. `--ascii` draws every mirrored letter like `<R`, for a font that lac
   the unbroken stone.
 - Nothing changes the stone or a strip's number. Moves, swaps and hints leave your guesses alone.
 - A hint makes a join unless every unworn letter of the reading is already right. Its two strips
-  were neighbors in the stone, or are identical to two that were. They weren't joined before the
-  hint, and are after it.
+  were neighbors in the stone, or are identical to two that were. They're joined after the hint,
+  and weren't before, though strips identical to them may have been.
 - No hint parts two strips that have `=` between them.
 - Carrying out any of the five can't crash, short of running out of memory or making 2^56 moves.
 
@@ -76,6 +76,8 @@ of puzzles. `--ascii` draws every mirrored letter like `<R`, for a font that lac
   to a swap, a move or a guess depends on the worn letters, or on how the sentence was written.
 - A hint depends on them in only two ways: which strips are identical, and whether the order is
   already right. Where strips are nearly alike, that can let you work out a worn letter (NOTES.md).
+- These rules start after the deal, which can give a worn letter away too: if a worn strip matches
+  another on every other line, the two are identical.
 
 The proofs start from a command or a sentence that has been parsed, and stop at the lines that are
 handed over to be printed. Apart from the one about crashes, they cover the calls that return, and
@@ -87,9 +89,11 @@ none says that a call ends.
   identical strips they undo no correct join. A hint's message names the strips that it joined.
 - An ordinary stone loses its full share of letters, and every wrong order gets dealt. A stone whose
   top line is all one letter is dealt in a wrong order too, if it has one.
-- The picture shows the strips, their numbers and the reading as they are, and mirrors the right
-  letters.
+- The picture shows the strips, their numbers, each `=` and the reading as they are, and mirrors the
+  right letters.
 - Reading commands and friends' sentences, up to a million letters.
 - The loop that reads and prints: a line that isn't a command changes nothing, a friend's typing
-  isn't echoed, and nothing else that's printed gives away a secret.
+  isn't echoed, and nothing else that's printed gives away a secret, apart from the one character
+  that's named when a friend's sentence is refused.
+- The exit codes, including those for output that can't be written.
 - Parsing, dealing and drawing don't crash. Their indexes are checked as the program runs.

@@ -19,7 +19,7 @@ pub fn Hints.new(width: Size) -> Hints { Hints { given: [], solution: orders.ori
 pub fn Hints.current(self) -> List<Join> { joins_on(@solution, @given) }
 
 // Makes one join, or returns none if the strips need no more moving. The right strip brings along
-// those that are correctly joined to it, so the hint doesn't undo the player's work.
+// those that are correctly joined to it, so that they stay together.
 pub fn Hints.give(edit self, edit puzzle: Puzzle) -> Join? {
   proved require @are_for(puzzle.stone)
   claim never panics
