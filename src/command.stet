@@ -3,7 +3,13 @@ import ./order { Side }
 import ./sentence { Letter }
 
 // The numbers are the ones above the strips, as typed. The game checks that they exist.
-pub type Action = swap(Int, Int) | move(List<Int>, Side, Int) | fill(Int, Letter?) | hint | reveal
+pub type Action =
+  | join(Int, List<Int>)
+  | swap(Int, Int)
+  | move(List<Int>, Side, Int)
+  | fill(Int, Letter?)
+  | hint
+  | reveal
 
 pub type Command = act(Action) | show | new | friend | help | quit
 
@@ -68,7 +74,7 @@ fn parse_move(words: [Str]) -> Action? {
 
 fn parse_join(words: [Str]) -> Action? {
   if words.size < 2 { return none }
-  :move(try parse_numbers(words[1..]), :after, try words[0].to_int())
+  :join(try words[0].to_int(), try parse_numbers(words[1..]))
 }
 
 fn parse_fill(words: [Str]) -> Action? {

@@ -2,8 +2,8 @@ expect parse("") == :show
 expect parse("  QUIT ") == :quit
 expect parse("hint") == :act(:hint)
 expect parse("swap 3 12") == :act(:swap(3, 12))
-expect parse("3, 7, 2") == :act(:move([7, 2], :after, 3))
-expect parse("join 3 7") == :act(:move([7], :after, 3))
+expect parse("3, 7, 2") == :act(:join(3, [7, 2]))
+expect parse("join 3 7") == :act(:join(3, [7]))
 expect parse("move 3 7 before 2") == :act(:move([3, 7], :before, 2))
 expect parse("Move 3 After 2") == :act(:move([3], :after, 2))
 expect parse("fill 3 e") == :act(:fill(3, 'E'))

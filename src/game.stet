@@ -3,7 +3,7 @@ part secrecy
 
 import ./command { Action }
 import ./hint { Hints }
-import ./order { Order, are_distinct, is_moved, is_swapped }
+import ./order { Join, Order, are_distinct, is_moved, is_swapped }
 import ./picture { Style }
 import ./puzzle { Puzzle }
 import ./stone { Strip }
@@ -81,11 +81,16 @@ pub fn Game.act(edit self, action: Action) -> Text? {
   }
 
   claim if succeeds {
-    @move_count == old @move_count + Int(action is :swap(_, _) | :move(_, _, _))
+    @move_count == old @move_count + Int(action is :join(_, _) | :swap(_, _) | :move(_, _, _))
   }
 
   if @is_over() { fail Refusal.over }
   match action {
+    :join(first, rest) => {
+      strips = @find_strips([first] + rest)
+      @puzzle.move(strips[1..], :after, strips[0])
+      @count_move()
+    }
     :swap(a, b) => {
       strips = @find_strips([a, b])
       @puzzle.swap(strips[0], strips[1])
@@ -155,6 +160,7 @@ fn Game.find_strips(self, numbers: [Int]) -> List<Strip> {
 // The game is still on, and the action names only strips that exist, each of them once.
 spec fn Game.allows(self, action: Action) -> Bool {
   not @is_revealed and not @puzzle.is_won() and match action {
+    :join(first, rest) => @are_different_strips([first] + rest)
     :swap(a, b) => @has_strip(a) and @has_strip(b) and a != b
     :move(group, _, anchor) =>
       @are_different_strips(group) and @has_strip(anchor) and not group.has(anchor)
@@ -166,6 +172,13 @@ spec fn Game.allows(self, action: Action) -> Bool {
 
 spec fn is_carried_out(action: Action, was: Game, now: Game) -> Bool {
   match action {
+    :join(first, rest) => is_moved(
+      was.puzzle.order,
+      now.puzzle.order,
+      was.strips_numbered(rest),
+      :after,
+      was.strip_numbered(first),
+    )
     :swap(a, b) =>
       is_swapped(was.puzzle.order, now.puzzle.order, was.strip_numbered(a), was.strip_numbered(b))
     :move(group, side, anchor) => is_moved(
@@ -187,7 +200,7 @@ spec fn is_carried_out(action: Action, was: Game, now: Game) -> Bool {
   }
 }
 
-spec fn Game.is_marked(self, join: hint.Join) -> Bool { @hints.is_marked(join, @puzzle.order) }
+spec fn Game.is_marked(self, join: Join) -> Bool { @hints.is_marked(join, @puzzle.order) }
 
 spec fn Game.has_strip(self, number: Int) -> Bool { 1 <= number <= @puzzle.stone.width() }
 

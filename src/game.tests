@@ -68,17 +68,25 @@ test "an action that names the wrong strips is refused" {
   expect game.act(:move([1, 5], :after, 2)) fails :no_such_strip(5)
   expect game.act(:move([1, 3, 1], :after, 2)) fails :named_twice(1)
   expect game.act(:move([1, 2], :after, 2)) fails :named_twice(2)
+  expect game.act(:join(2, [1, 2])) fails :named_twice(2)
   expect game.act(:fill(1, 'E')) fails :not_worn(1)
 }
 
 // These reach one past each end of the sample's numbers.
 type Number = Int where 0 <= it <= 5
-type Step = swap(Number, Number) | move(Number, Number, Side, Number) | fill(Number, Letter?) | hint
+
+type Step =
+  | join(Number, Number, Number)
+  | swap(Number, Number)
+  | move(Number, Number, Side, Number)
+  | fill(Number, Letter?)
+  | hint
 
 test "whatever is played, the sentence shows just when the reading is right" (steps: List<Step>) {
   var game = sample()
   for step in steps {
     action: Action = match step {
+      :join(a, b, c) => :join(a, [b, c])
       :swap(a, b) => :swap(a, b)
       :move(a, b, side, anchor) => :move([a, b], side, anchor)
       :fill(number, guess) => :fill(number, guess)

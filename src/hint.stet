@@ -3,11 +3,9 @@
 // Twins give a stone several solutions, and a join is only right or wrong in one of them. So a hint
 // first finds a solution that the player is close to, and then makes a join of that one. That
 // solution has every join that's still marked from an earlier hint.
-import ./order as orders { Order, is_moved }
+import ./order as orders { Join, Order, is_moved }
 import ./puzzle { Puzzle, twins_in_place_are_arranged }
 import ./stone { Stone, Strip }
-
-pub data Join { left: Strip, right: Strip }
 
 // The hints that have been given on one stone, and the solution that the latest one came from.
 pub type Hints { pub readonly given: List<Join>, pub readonly solution: Order }

@@ -8,6 +8,8 @@ pub type Order { pub readonly strips: List<Strip> }
 
 pub type Side = before | after
 
+pub data Join { left: Strip, right: Strip }
+
 // Returns the strips as they stood in the unbroken stone.
 pub fn original(width: Size) -> Order {
   claim result.strips.size == width
@@ -29,6 +31,13 @@ pub fn Order.column_of(self, strip: Strip) -> Size {
 // Returns true if `right` stands directly to the right of `left`.
 pub fn Order.are_joined(self, left: Strip, right: Strip) -> Bool {
   any column in 1..@size() { @strips[column - 1] == left and @strips[column] == right }
+}
+
+// Returns the strip in this column, with the one on its left.
+pub fn Order.join_at(self, column: Size) -> Join {
+  require 1 <= column < @size()
+
+  Join { left: @strips[column - 1], right: @strips[column] }
 }
 
 pub fn Order.swap(edit self, a: Strip, b: Strip) {

@@ -1,7 +1,6 @@
 // Draws the table. It works from the marks that the player can see, and never from the sentence.
-import ./hint { Join }
 import ./layout { Direction, Layout }
-import ./order { Order }
+import ./order { Join, Order }
 import ./puzzle { Mark, Puzzle, reads_only_what_shows }
 import ./sentence { Letter }
 
@@ -69,7 +68,7 @@ fn edge(first: Str, span: Str, between: Str, last: Str, width: Size) -> Text {
 fn heading(order: Order, dealt: Order, hints: [Join]) -> Text {
   var text = ""
   for column, strip in order.strips {
-    is_hinted = column > 0 and hints.has(Join { left: order.strips[column - 1], right: strip })
+    is_hinted = column > 0 and hints.has(order.join_at(column))
     text.add(if is_hinted { "=" } else { " " })
     text.add("{number(dealt, strip)}".pad_start(2) + " ")
   }

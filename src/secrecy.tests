@@ -62,7 +62,13 @@ fn expect_same_replies(a: Stone, b: Stone, order: Order, actions: [Action]) {
 // With few letters, guesses are often right and strips are often twins.
 type FewLetters = u8 where 'A' <= it <= 'C'
 type Number = Int where 1 <= it <= 7
-type Turn = swap(Number, Number) | move(Number, Side, Number) | fill(Number, FewLetters) | hint
+
+type Turn =
+  | join(Number, Number)
+  | swap(Number, Number)
+  | move(Number, Side, Number)
+  | fill(Number, FewLetters)
+  | hint
 
 test "no reply to a guess, a move or a hint depends on a dealt stone's worn letter" (
   letters: [FewLetters; 17],
@@ -72,7 +78,8 @@ test "no reply to a guess, a move or a hint depends on a dealt stone's worn lett
 ) {
   puzzle = dealt(letters.map(letter => "{Char(letter)}").join(""), width, seed)
   actions = turns.map(turn => match turn {
-    :swap(a, b) => Action.swap(a, b)
+    :join(a, b) => Action.join(a, [b])
+    :swap(a, b) => :swap(a, b)
     :move(number, side, anchor) => :move([number], side, anchor)
     :fill(number, guess) => :fill(number, guess)
     :hint => :hint
