@@ -26,7 +26,7 @@ pub const help = """
   move 3 7 before 2  put one or more strips before, or after, another
   swap 3 7           make two strips trade places
   fill 3 e           restore the worn letter on strip 3 (fill 3 ? erases it)
-  hint               join two strips that belong together
+  hint               join and tie (=) two strips that belong together
   show               draw the strips again
   reveal             give up, and see the sentence
   new                start another puzzle

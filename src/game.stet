@@ -2,9 +2,10 @@
 part secrecy
 
 import ./command { Action }
-import ./hint { Hints }
-import ./order { Join, Order, are_distinct, is_moved, is_swapped }
+import ./hint { Hints, has_joins }
+import ./order { Join, Order, are_distinct, are_runs_swapped, is_moved }
 import ./picture { Style }
+import ./pieces { NamedTwice, Pieces }
 import ./puzzle { Puzzle }
 import ./stone { Strip }
 
@@ -16,18 +17,26 @@ pub type Game {
   is_revealed: Bool = false,
 }
   claim @dealt.size() == @puzzle.stone.width() and @hints.are_for(@puzzle.stone)
+  // Tied strips stand side by side, in their order.
+  claim has_joins(@puzzle.order, @hints.given)
   // The stone never changes, and nor does a strip's number.
   claim every method {
     identical(@puzzle.stone, old @puzzle.stone) and identical(@dealt, old @dealt)
   }
 
-pub type Refusal = over | no_such_strip(Int) | named_twice(Int) | not_worn(Int)
+pub type Refusal =
+  | over
+  | no_such_strip(Int)
+  | named_twice(Int)
+  | piece_named_twice(Text)
+  | not_worn(Int)
 
 pub fn Refusal.message(self) -> Text {
   match self {
     :over => "This stone is finished. Type new, friend or quit."
     :no_such_strip(number) => "There's no strip {number}."
     :named_twice(number) => "You named strip {number} twice."
+    :piece_named_twice(label) => "The piece {label} is tied, and moves only as a whole."
     :not_worn(number) => "Strip {number} has no worn letter."
   }
 }
@@ -51,10 +60,10 @@ pub fn Game.show(self, style: Style) -> List<Text> {
   claim if @is_revealed or @puzzle.is_won() {
     result.has("    {@puzzle.stone.sentence.text}")
   } else {
-    result == picture.draw(@puzzle, @dealt, @hints.current(), style)
+    result == picture.draw(@puzzle, @dealt, @hints.given, style)
   }
 
-  lines = picture.draw(@puzzle, @dealt, @hints.current(), style)
+  lines = picture.draw(@puzzle, @dealt, @hints.given, style)
   if not @is_over() { return lines }
 
   moves = @move_count.with_noun("move", "moves")
@@ -71,14 +80,7 @@ pub fn Game.act(edit self, action: Action) -> Text? {
   claim if succeeds { is_carried_out(action, old self, self) }
   claim if succeeds { @is_revealed == (action is :reveal) }
   claim if action is not (:fill(_, _) | :reveal) { @puzzle.guesses == old @puzzle.guesses }
-  claim if action is not :hint { @hints == old @hints }
-
-  // No hint parts two strips that have = between them.
-  claim if action is :hint {
-    every join in old @hints.given {
-      if (old self).is_marked(join) { @is_marked(join) }
-    }
-  }
+  claim if action is not (:hint | :reveal) { @hints == old @hints }
 
   claim if succeeds {
     @move_count == old @move_count + Int(action is :join(_, _) | :swap(_, _) | :move(_, _, _))
@@ -87,18 +89,23 @@ pub fn Game.act(edit self, action: Action) -> Text? {
   if @is_over() { fail Refusal.over }
   match action {
     :join(first, rest) => {
-      strips = @find_strips([first] + rest)
+      strips = @expand(@find_strips([first] + rest))
       @puzzle.move(strips[1..], :after, strips[0])
       @count_move()
     }
     :swap(a, b) => {
       strips = @find_strips([a, b])
-      @puzzle.swap(strips[0], strips[1])
+      (first, second) = (@pieces().run_of(strips[0]), @pieces().run_of(strips[1]))
+      if first == second { fail @named_twice(strips[0]) }
+      @puzzle.swap_runs(first, second)
       @count_move()
     }
     :move(group, side, anchor) => {
       strips = @find_strips([anchor] + group)
-      @puzzle.move(strips[1..], side, strips[0])
+      moved = @expand(strips[1..])
+      if moved.has(strips[0]) { fail @named_twice(strips[0]) }
+      edge = @pieces().edge_of(strips[0], side)
+      @puzzle.move(moved, side, edge)
       @count_move()
     }
     :fill(number, guess) => {
@@ -109,6 +116,7 @@ pub fn Game.act(edit self, action: Action) -> Text? {
     :hint => return @give_hint()
     :reveal => {
       @puzzle.restore()
+      @hints = Hints(@dealt.size())
       @is_revealed = true
     }
   }
@@ -126,6 +134,16 @@ fn Game.give_hint(edit self) -> Text {
   left = picture.number(@dealt, join.left)
   right = picture.number(@dealt, join.right)
   "Hint: strip {right} joins on to the right of strip {left}."
+}
+
+fn Game.pieces(self) -> Pieces { Pieces { table: @puzzle.order, ties: @hints.given } }
+
+fn Game.expand(self, named: [Strip]) -> List<Strip> {
+  @pieces().expand(named) catch NamedTwice { strip } { fail @named_twice(strip) }
+}
+
+fn Game.named_twice(self, strip: Strip) -> Refusal {
+  :piece_named_twice(picture.label(@pieces().piece_of(strip), @dealt))
 }
 
 fn Game.find_strip(self, number: Int) -> Strip {
@@ -157,13 +175,14 @@ fn Game.find_strips(self, numbers: [Int]) -> List<Strip> {
   strips
 }
 
-// The game is still on, and the action names only strips that exist, each of them once.
+// The game is still on, and the action names only strips that exist, and no piece twice.
 spec fn Game.allows(self, action: Action) -> Bool {
   not @is_revealed and not @puzzle.is_won() and match action {
-    :join(first, rest) => @are_different_strips([first] + rest)
-    :swap(a, b) => @has_strip(a) and @has_strip(b) and a != b
-    :move(group, _, anchor) =>
-      @are_different_strips(group) and @has_strip(anchor) and not group.has(anchor)
+    :join(first, rest) => @is_list_of_pieces([first] + rest)
+    :swap(a, b) => @are_different_pieces(a, b)
+    :move(group, _, anchor) => @is_list_of_pieces(group)
+      and @has_strip(anchor)
+      and every number in group { @are_different_pieces(number, anchor) }
     :fill(number, _) =>
       @has_strip(number) and @puzzle.stone.worn_lines[@strip_numbered(number)] is not none
     :hint | :reveal => true
@@ -171,22 +190,25 @@ spec fn Game.allows(self, action: Action) -> Bool {
 }
 
 spec fn is_carried_out(action: Action, was: Game, now: Game) -> Bool {
+  pieces = was.pieces()
   match action {
-    :join(first, rest) => is_moved(
+    :join(first, rest) => is_lined_up(
       was.puzzle.order,
       now.puzzle.order,
-      was.strips_numbered(rest),
-      :after,
-      was.strip_numbered(first),
+      pieces.whole(was.strips_numbered([first] + rest)),
     )
-    :swap(a, b) =>
-      is_swapped(was.puzzle.order, now.puzzle.order, was.strip_numbered(a), was.strip_numbered(b))
+    :swap(a, b) => are_runs_swapped(
+      was.puzzle.order,
+      now.puzzle.order,
+      pieces.run_of(was.strip_numbered(a)),
+      pieces.run_of(was.strip_numbered(b)),
+    )
     :move(group, side, anchor) => is_moved(
       was.puzzle.order,
       now.puzzle.order,
-      was.strips_numbered(group),
+      pieces.whole(was.strips_numbered(group)),
       side,
-      was.strip_numbered(anchor),
+      pieces.edge_of(was.strip_numbered(anchor), side),
     )
     :fill(number, guess) => identical(now.puzzle.order, was.puzzle.order)
       and now.puzzle.guesses == was.puzzle.guesses.with_item_at(was.strip_numbered(number), guess)
@@ -195,12 +217,24 @@ spec fn is_carried_out(action: Action, was: Game, now: Game) -> Bool {
       and now.hints.given == was.hints.given + [join]
       and hint.belong_together(was.puzzle.stone, join)
       and not was.puzzle.order.are_joined(join.left, join.right)
-      and now.is_marked(join)
-    :reveal => now.puzzle.looks_unbroken()
+    :reveal => now.puzzle.looks_unbroken() and now.hints.given.is_empty()
   }
 }
 
-spec fn Game.is_marked(self, join: Join) -> Bool { @hints.is_marked(join, @puzzle.order) }
+// The others line up to the right of the first strip.
+spec fn is_lined_up(was: Order, now: Order, strips: [Strip]) -> Bool {
+  strips.size > 0 and is_moved(was, now, strips[1..], :after, strips[0])
+}
+
+spec fn Game.is_list_of_pieces(self, numbers: [Int]) -> Bool {
+  @are_different_strips(numbers) and @pieces().are_named_once(@strips_numbered(numbers))
+}
+
+spec fn Game.are_different_pieces(self, a: Int, b: Int) -> Bool {
+  @has_strip(a)
+    and @has_strip(b)
+    and not @pieces().share_a_piece(@strip_numbered(a), @strip_numbered(b))
+}
 
 spec fn Game.has_strip(self, number: Int) -> Bool { 1 <= number <= @puzzle.stone.width() }
 

@@ -55,6 +55,45 @@ test "a hint that makes the last join wins with the guess that was already there
   expect game.screen().contains("Restored, in 0 moves with 2 hints!")
 }
 
+fn Game.heading(self) -> Text { @show(:ascii)[0] }
+
+test "a hint's two strips move as one piece" {
+  (action, heading) = each(
+    (Action.join(3, [2]), "  1   3   2 = 4"),
+    (Action.join(2, [1]), "  2 = 4   1   3"),
+    (Action.join(3, [2, 4, 1]), "  3   2 = 4   1"),
+    (Action.join(2, [4]), "  1   2 = 4   3"),
+    (Action.swap(1, 4), "  2 = 4   1   3"),
+    (Action.move([4], :after, 3), "  1   3   2 = 4"),
+    (Action.move([3], :before, 4), "  1   3   2 = 4"),
+    (Action.move([1], :after, 2), "  2 = 4   1   3"),
+  )
+
+  var game = sample()
+  _ = game.act(:hint)
+  _ = game.act(action)
+  expect game.heading() == heading and game.move_count == 1
+}
+
+test "an action that names a piece twice is refused" {
+  var game = sample()
+  _ = game.act(:hint)
+  action = each(
+    Action.join(4, [2]),
+    :join(2, [1, 4]),
+    :swap(2, 4),
+    :move([4], :after, 2),
+    :move([4, 2], :before, 1),
+  )
+  expect game.act(action) fails :piece_named_twice("2=4")
+}
+
+test "giving up drops every tie" {
+  var game = sample()
+  for action in [Action.hint, :reveal] { _ = game.act(action) }
+  expect game.heading() == "  2   4   1   3"
+}
+
 test "giving up mends the stone, and isn't a win" {
   var game = sample()
   _ = game.act(:reveal)
@@ -121,7 +160,7 @@ test "on stones full of twins, each hint adds a = and takes none away" (seed: In
       after = game.marked_on_screen()
       expect after.has_all(before) and after.size > before.size
 
-      // Now and then the player parts a pair, or makes one.
+      // Now and then the player swaps two pieces.
       if rng.chance(0.3) {
         _ = game.act(:swap(1 + rng.below(width), 1 + rng.below(width))) catch _ { none }
       }

@@ -2,39 +2,31 @@
 //
 // Twins give a stone several solutions, and a join is only right or wrong in one of them. So a hint
 // first finds a solution that the player is close to, and then makes a join of that one. That
-// solution has every join that's still marked from an earlier hint.
+// solution has every earlier hint's join, since those are tied for good.
 import ./order as orders { Join, Order, is_moved }
 import ./puzzle { Puzzle, twins_in_place_are_arranged }
 import ./stone { Stone, Strip }
 
-// The hints that have been given on one stone, and the solution that the latest one came from.
+// The joins that hints have tied on one stone, and the solution that the latest one came from.
 pub type Hints { pub readonly given: List<Join>, pub readonly solution: Order }
+  claim has_joins(@solution, @given)
 
 pub fn Hints.new(width: Size) -> Hints { Hints { given: [], solution: orders.original(width) } }
-
-// Once the player has parted a hint's strips, a later hint may join their twins instead. This
-// returns the hints that haven't been overtaken like that.
-pub fn Hints.current(self) -> List<Join> { joins_on(@solution, @given) }
 
 // Makes one join, or returns none if the strips need no more moving. The right strip brings along
 // those that are correctly joined to it, so that they stay together.
 pub fn Hints.give(edit self, edit puzzle: Puzzle) -> Join? {
-  proved require @are_for(puzzle.stone)
+  proved require @are_for(puzzle.stone), has_joins(puzzle.order, @given)
   claim never panics
-  claim @are_for(puzzle.stone)
+  claim @are_for(puzzle.stone) and has_joins(puzzle.order, @given)
   claim (result is none) == (old puzzle).is_arranged()
   claim if result is none { identical(puzzle, old puzzle) and identical(self, old self) }
   claim if result is some(join) {
-    not (old puzzle).order.are_joined(join.left, join.right)
-      and @is_marked(join, puzzle.order)
-      and @given == old @given + [join]
+    not (old puzzle).order.are_joined(join.left, join.right) and @given == old @given + [join]
   }
 
   claim if result is some(join) { belong_together((old puzzle).stone, join) }
   claim identical(puzzle.stone, (old puzzle).stone) and puzzle.guesses == (old puzzle).guesses
-  claim every join in old @given {
-    if (old self).is_marked(join, (old puzzle).order) { @is_marked(join, puzzle.order) }
-  }
 
   if puzzle.is_arranged() { return none }
 
@@ -57,9 +49,7 @@ pub fn Hints.give(edit self, edit puzzle: Puzzle) -> Join? {
   end = end_of_run(puzzle.order, solution, column)
   prove every at, strip in solution { closest.column_of(strip) == at }
   puzzle.move(solution[column..end], :after, solution[column - 1])
-  prove every kept in @given {
-    if @is_marked(kept, (old puzzle).order) { puzzle.order.are_joined(kept.left, kept.right) }
-  } by {
+  prove every kept in @given { puzzle.order.are_joined(kept.left, kept.right) } by {
     run_moves_whole((old puzzle).order, puzzle.order, closest, column, end, kept)
   }
 
@@ -69,24 +59,15 @@ pub fn Hints.give(edit self, edit puzzle: Puzzle) -> Join? {
   join
 }
 
-// Goes by the table alone if that keeps every marked join. Otherwise it starts from the last
+// Goes by the table alone if that keeps every earlier hint. Otherwise it starts from the last
 // solution, which has them all.
 fn Hints.next_solution(self, table: Order, kinds: [Strip]) -> Order {
   proved require kinds.size == table.size(), is_solution(@solution, kinds)
-  claim is_solution(result, kinds)
-  claim every join in @given {
-    if @is_marked(join, table) { result.are_joined(join.left, join.right) }
-  }
+  claim is_solution(result, kinds) and has_joins(result, @given)
 
-  marked = joins_on(table, @current())
   closest = closest_solution(table, kinds, orders.original(table.size()), keeping: [])
-  if has_joins(closest, marked) { return closest }
-  closest_solution(table, kinds, @solution, keeping: marked)
-}
-
-// The picture has = between these two strips.
-pub spec fn Hints.is_marked(self, join: Join, table: Order) -> Bool {
-  @current().has(join) and table.are_joined(join.left, join.right)
+  if has_joins(closest, @given) { return closest }
+  closest_solution(table, kinds, @solution, keeping: @given)
 }
 
 pub spec fn Hints.are_for(self, stone: Stone) -> Bool {
@@ -94,11 +75,7 @@ pub spec fn Hints.are_for(self, stone: Stone) -> Bool {
     and every column, strip in @solution.strips { stone.are_twins(strip, column) }
 }
 
-fn joins_on(order: Order, joins: [Join]) -> List<Join> {
-  joins.filter(join => order.are_joined(join.left, join.right))
-}
-
-fn has_joins(order: Order, joins: [Join]) -> Bool {
+pub fn has_joins(order: Order, joins: [Join]) -> Bool {
   joins.all(join => order.are_joined(join.left, join.right))
 }
 

@@ -41,17 +41,10 @@ test "after a hint, the player may still let twins trade places" {
   first = Join { left: 0, right: 1 }
   expect hints.give(edit puzzle) == first
 
-  // Each table reads SEA SEETHE. One has used the hint's SE for SEA, and the other has parted it.
-  is_kept = each(true, false)
-  strips: List<Strip> = if is_kept {
-    [0, 1, 8, 6, 5, 2, 3, 4, 7]
-  } else {
-    [6, 7, 8, 0, 5, 2, 3, 4, 1]
-  }
-
-  puzzle.move(strips[1..], :after, strips[0])
-  expect hints.give(edit puzzle) == Join { left: strips[8], right: strips[0] } and puzzle.is_won()
-  expect hints.current().has(first) == is_kept
+  // The table reads SEA SEETHE, and has used the hint's SE for SEA.
+  puzzle.move([1, 8, 6, 5, 2, 3, 4, 7], :after, 0)
+  expect hints.give(edit puzzle) == Join { left: 7, right: 0 } and puzzle.is_won()
+  expect puzzle.order.are_joined(first.left, first.right)
 }
 
 // Describes each pair of neighbors by the letters on its two strips.

@@ -10,6 +10,9 @@ pub type Side = before | after
 
 pub data Join { left: Strip, right: Strip }
 
+// The columns from `start` up to `end`, which isn't one of them.
+pub data Run { start: Size, end: Size }
+
 // Returns the strips as they stood in the unbroken stone.
 pub fn original(width: Size) -> Order {
   claim result.strips.size == width
@@ -45,6 +48,16 @@ pub fn Order.swap(edit self, a: Strip, b: Strip) {
   claim is_swapped(old self, self, a, b)
 
   @strips.swap(@column_of(a), @column_of(b))
+}
+
+// Makes two runs trade places. They may differ in length, and can't overlap.
+pub fn Order.swap_runs(edit self, a: Run, b: Run) {
+  (left, right) = if a.start < b.start { (a, b) } else { (b, a) }
+  @strips = @strips[..left.start]
+    + @strips[right.start..right.end]
+    + @strips[left.end..right.start]
+    + @strips[left.start..left.end]
+    + @strips[right.end..]
 }
 
 // Lifts the group out, and sets it down next to the anchor in the order that it's listed. The
@@ -109,6 +122,23 @@ fn Order.move_one(edit self, strip: Strip, side: Side, anchor: Strip) {
 pub spec fn is_swapped(was: Order, now: Order, a: Strip, b: Strip) -> Bool {
   now.size() == was.size() and every column, strip in was.strips {
     now.strips[column] == if strip == a { b } else if strip == b { a } else { strip }
+  }
+}
+
+// The two runs have traded places, and the strips before, between and after them are as they were.
+pub spec fn are_runs_swapped(was: Order, now: Order, a: Run, b: Run) -> Bool {
+  (left, right) = if a.start < b.start { (a, b) } else { (b, a) }
+  now.size() == was.size() and every column, strip in was.strips {
+    now.column_of(strip)
+      == if column < left.start or column >= right.end {
+        column
+      } else if column < left.end {
+        column + (right.end - left.end)
+      } else if column < right.start {
+        column + (right.end - right.start) - (left.end - left.start)
+      } else {
+        column - (right.start - left.start)
+      }
   }
 }
 

@@ -19,6 +19,14 @@ test "a swap finds its strips wherever they are" {
   expect order.strips == [3, 0, 2, 1]
 }
 
+test "runs of different lengths trade places, and the strips between them stay between" {
+  (short, long) = (Run { start: 1, end: 2 }, Run { start: 3, end: 6 })
+  (a, b) = each((short, long), (long, short))
+  var order = original(7)
+  order.swap_runs(a, b)
+  expect order.strips == [0, 3, 4, 5, 2, 1, 6]
+}
+
 test "strips are joined only from left to right" {
   order = original(3)
   expect order.are_joined(0, 1) and order.are_joined(1, 2)

@@ -3,6 +3,7 @@ import ./layout { Direction, Layout }
 import ./order { Join, Order }
 import ./puzzle { Mark, Puzzle, reads_only_what_shows }
 import ./sentence { Letter }
+import ./stone { Strip }
 
 pub type Style = unicode | ascii
 
@@ -63,6 +64,11 @@ fn draw_view(view: View, dealt: Order, hints: [Join], style: Style) -> List<Text
 
 fn edge(first: Str, span: Str, between: Str, last: Str, width: Size) -> Text {
   first + List.filled(width, span).join(between) + last
+}
+
+// Writes a piece as its numbers with the ties between them, as in 1=9.
+pub fn label(piece: [Strip], dealt: Order) -> Text {
+  piece.map(strip => "{number(dealt, strip)}").join("=")
 }
 
 fn heading(order: Order, dealt: Order, hints: [Join]) -> Text {
