@@ -5,6 +5,7 @@ import ./sentence { Letter }
 // The numbers are the ones above the strips, as typed. The game checks that they exist.
 pub type Action =
   | join(Int, List<Int>)
+  | tie(Int, List<Int>)
   | swap(Int, Int)
   | move(List<Int>, Side, Int)
   | fill(Int, Letter?)
@@ -16,6 +17,7 @@ pub type Command = act(Action) | show | new | friend | help | quit
 pub table Mistake | message: Str {
   unknown         | "I don't know that one. Type help for the commands."
   bad_join        | "List two or more strips to join, as in: 3 7 2"
+  bad_tie         | "List two or more strips to tie, as in: tie 3 7 2"
   bad_swap        | "Name two strips to swap, as in: swap 3 7"
   bad_move        | "Say which strips go before or after which, as in: move 3 7 before 2"
   bad_fill        | "Name a strip and a letter from A to Z, or ? to erase, as in: fill 3 e"
@@ -23,6 +25,7 @@ pub table Mistake | message: Str {
 
 pub const help = """
   3 7 2              join strips: 7 and 2 line up to the right of 3
+  tie 3 7 2          join and tie them (+), so that they move as one piece
   move 3 7 before 2  put one or more strips before, or after, another
   swap 3 7           make two strips trade places
   fill 3 e           restore the worn letter on strip 3 (fill 3 ? erases it)
@@ -52,6 +55,7 @@ fn parse_action(words: [Str]) -> Action {
   match words {
     ["hint"] => :hint
     ["reveal"] => :reveal
+    ["tie", ..] => parse_tie(words[1..]) else fail Mistake.bad_tie
     ["swap", ..] => parse_swap(words[1..]) else fail Mistake.bad_swap
     ["move", ..] => parse_move(words[1..]) else fail Mistake.bad_move
     ["fill", ..] => parse_fill(words[1..]) else fail Mistake.bad_fill
@@ -75,6 +79,11 @@ fn parse_move(words: [Str]) -> Action? {
 fn parse_join(words: [Str]) -> Action? {
   if words.size < 2 { return none }
   :join(try words[0].to_int(), try parse_numbers(words[1..]))
+}
+
+fn parse_tie(words: [Str]) -> Action? {
+  if words.size < 2 { return none }
+  :tie(try words[0].to_int(), try parse_numbers(words[1..]))
 }
 
 fn parse_fill(words: [Str]) -> Action? {

@@ -3,7 +3,7 @@ part secrecy
 
 import ./command { Action }
 import ./hint { Hints, has_joins }
-import ./order { Join, Order, are_distinct, are_runs_swapped, is_moved }
+import ./order { Join, Order, are_distinct, are_runs_swapped, is_moved, joins_of }
 import ./picture { Style }
 import ./pieces { NamedTwice, Pieces }
 import ./puzzle { Puzzle }
@@ -13,12 +13,15 @@ pub type Game {
   puzzle: Puzzle,
   dealt: Order,
   hints: Hints,
+  // The player's own ties, which show as +. A hint's are in `hints`, and show as =.
+  ties: List<Join> = [],
   move_count: Size = 0,
   is_revealed: Bool = false,
 }
   claim @dealt.size() == @puzzle.stone.width() and @hints.are_for(@puzzle.stone)
   // Tied strips stand side by side, in their order.
-  claim has_joins(@puzzle.order, @hints.given)
+  claim has_joins(@puzzle.order, @hints.given) and has_joins(@puzzle.order, @ties)
+  claim every tie in @ties { not @hints.given.has(tie) }
   // The stone never changes, and nor does a strip's number.
   claim every method {
     identical(@puzzle.stone, old @puzzle.stone) and identical(@dealt, old @dealt)
@@ -60,10 +63,10 @@ pub fn Game.show(self, style: Style) -> List<Text> {
   claim if @is_revealed or @puzzle.is_won() {
     result.has("    {@puzzle.stone.sentence.text}")
   } else {
-    result == picture.draw(@puzzle, @dealt, @hints.given, style)
+    result == picture.draw(@puzzle, @dealt, @drawn_ties(), style)
   }
 
-  lines = picture.draw(@puzzle, @dealt, @hints.given, style)
+  lines = picture.draw(@puzzle, @dealt, @drawn_ties(), style)
   if not @is_over() { return lines }
 
   moves = @move_count.with_noun("move", "moves")
@@ -81,9 +84,11 @@ pub fn Game.act(edit self, action: Action) -> Text? {
   claim if succeeds { @is_revealed == (action is :reveal) }
   claim if action is not (:fill(_, _) | :reveal) { @puzzle.guesses == old @puzzle.guesses }
   claim if action is not (:hint | :reveal) { @hints == old @hints }
+  claim if action is not (:tie(_, _) | :hint | :reveal) { @ties == old @ties }
 
   claim if succeeds {
-    @move_count == old @move_count + Int(action is :join(_, _) | :swap(_, _) | :move(_, _, _))
+    @move_count
+      == old @move_count + Int(action is :join(_, _) | :tie(_, _) | :swap(_, _) | :move(_, _, _))
   }
 
   if @is_over() { fail Refusal.over }
@@ -91,6 +96,15 @@ pub fn Game.act(edit self, action: Action) -> Text? {
     :join(first, rest) => {
       strips = @expand(@find_strips([first] + rest))
       @puzzle.move(strips[1..], :after, strips[0])
+      @count_move()
+    }
+    :tie(first, rest) => {
+      strips = @expand(@find_strips([first] + rest))
+      @puzzle.move(strips[1..], :after, strips[0])
+      for join in joins_of(strips) {
+        if not @hints.given.has(join) { @ties.push_unique(join) }
+      }
+
       @count_move()
     }
     :swap(a, b) => {
@@ -117,6 +131,7 @@ pub fn Game.act(edit self, action: Action) -> Text? {
     :reveal => {
       @puzzle.restore()
       @hints = Hints(@dealt.size())
+      @ties.clear()
       @is_revealed = true
     }
   }
@@ -128,22 +143,35 @@ pub fn Game.act(edit self, action: Action) -> Text? {
 fn Game.count_move(edit self) { @move_count += 1 }
 
 fn Game.give_hint(edit self) -> Text {
-  join = @hints.give(edit @puzzle)
+  given = @hints.give(edit @puzzle, edit @ties)
     else return "No strips are left to join. Only a worn letter is missing or wrong."
 
-  left = picture.number(@dealt, join.left)
-  right = picture.number(@dealt, join.right)
-  "Hint: strip {right} joins on to the right of strip {left}."
+  (left, right) = @numbers_of(given.join)
+  var message = "Hint: strip {right} joins on to the right of strip {left}."
+  for cut in given.cuts {
+    (a, b) = @numbers_of(cut)
+    message.add("\nIt cut your tie between strips {a} and {b}.")
+  }
+
+  message
 }
 
-fn Game.pieces(self) -> Pieces { Pieces { table: @puzzle.order, ties: @hints.given } }
+fn Game.numbers_of(self, join: Join) -> (Int, Int) {
+  (picture.number(@dealt, join.left), picture.number(@dealt, join.right))
+}
+
+fn Game.drawn_ties(self) -> picture.Ties {
+  picture.Ties { by_player: @ties, by_hint: @hints.given }
+}
+
+fn Game.pieces(self) -> Pieces { Pieces { table: @puzzle.order, ties: @ties + @hints.given } }
 
 fn Game.expand(self, named: [Strip]) -> List<Strip> {
   @pieces().expand(named) catch NamedTwice { strip } { fail @named_twice(strip) }
 }
 
 fn Game.named_twice(self, strip: Strip) -> Refusal {
-  :piece_named_twice(picture.label(@pieces().piece_of(strip), @dealt))
+  :piece_named_twice(picture.label(@pieces().piece_of(strip), @dealt, @drawn_ties()))
 }
 
 fn Game.find_strip(self, number: Int) -> Strip {
@@ -178,7 +206,7 @@ fn Game.find_strips(self, numbers: [Int]) -> List<Strip> {
 // The game is still on, and the action names only strips that exist, and no piece twice.
 spec fn Game.allows(self, action: Action) -> Bool {
   not @is_revealed and not @puzzle.is_won() and match action {
-    :join(first, rest) => @is_list_of_pieces([first] + rest)
+    :join(first, rest) | :tie(first, rest) => @is_list_of_pieces([first] + rest)
     :swap(a, b) => @are_different_pieces(a, b)
     :move(group, _, anchor) => @is_list_of_pieces(group)
       and @has_strip(anchor)
@@ -197,6 +225,15 @@ spec fn is_carried_out(action: Action, was: Game, now: Game) -> Bool {
       now.puzzle.order,
       pieces.whole(was.strips_numbered([first] + rest)),
     )
+    :tie(first, rest) => {
+      strips = pieces.whole(was.strips_numbered([first] + rest))
+      is_lined_up(was.puzzle.order, now.puzzle.order, strips) and every join: Join {
+        now.is_tied(join)
+          == (was.is_tied(join) or any at in 1..strips.size {
+            join.left == strips[at - 1] and join.right == strips[at]
+          })
+      }
+    }
     :swap(a, b) => are_runs_swapped(
       was.puzzle.order,
       now.puzzle.order,
@@ -217,7 +254,7 @@ spec fn is_carried_out(action: Action, was: Game, now: Game) -> Bool {
       and now.hints.given == was.hints.given + [join]
       and hint.belong_together(was.puzzle.stone, join)
       and not was.puzzle.order.are_joined(join.left, join.right)
-    :reveal => now.puzzle.looks_unbroken() and now.hints.given.is_empty()
+    :reveal => now.puzzle.looks_unbroken() and now.hints.given.is_empty() and now.ties.is_empty()
   }
 }
 
@@ -225,6 +262,8 @@ spec fn is_carried_out(action: Action, was: Game, now: Game) -> Bool {
 spec fn is_lined_up(was: Order, now: Order, strips: [Strip]) -> Bool {
   strips.size > 0 and is_moved(was, now, strips[1..], :after, strips[0])
 }
+
+spec fn Game.is_tied(self, join: Join) -> Bool { @ties.has(join) or @hints.given.has(join) }
 
 spec fn Game.is_list_of_pieces(self, numbers: [Int]) -> Bool {
   @are_different_strips(numbers) and @pieces().are_named_once(@strips_numbered(numbers))

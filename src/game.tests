@@ -88,9 +88,37 @@ test "an action that names a piece twice is refused" {
   expect game.act(action) fails :piece_named_twice("2=4")
 }
 
+test "a tie joins pieces end to end, in one move" {
+  var game = sample()
+  _ = game.act(:tie(4, [1]))
+  expect game.heading() == "  2   3   4 + 1"
+  _ = game.act(:tie(1, [3, 2]))
+  expect game.heading() == "  4 + 1 + 3 + 2" and game.move_count == 2
+}
+
+test "tying a hint's pair again leaves it =" {
+  var game = sample()
+  for action in [Action.hint, :tie(2, [4])] { _ = game.act(action) }
+  expect game.heading() == "  1   2 = 4   3"
+  _ = game.act(:tie(2, [4, 1]))
+  expect game.heading() == "  2 = 4 + 1   3"
+  expect game.act(:tie(1, [2])) fails :piece_named_twice("2=4+1")
+}
+
+test "a hint names the ties that it cuts, from left to right" {
+  var game = sample()
+  for action in [Action.tie(1, [4]), :tie(2, [3])] { _ = game.act(action) }
+  expect game.act(:hint) == """
+    Hint: strip 4 joins on to the right of strip 2.
+    It cut your tie between strips 1 and 4.
+    It cut your tie between strips 2 and 3.
+    """
+  expect game.heading() == "  1   2 = 4   3"
+}
+
 test "giving up drops every tie" {
   var game = sample()
-  for action in [Action.hint, :reveal] { _ = game.act(action) }
+  for action in [Action.hint, :tie(1, [3]), :reveal] { _ = game.act(action) }
   expect game.heading() == "  2   4   1   3"
 }
 
@@ -116,6 +144,7 @@ type Number = Int where 0 <= it <= 5
 
 type Step =
   | join(Number, Number, Number)
+  | tie(Number, Number)
   | swap(Number, Number)
   | move(Number, Number, Side, Number)
   | fill(Number, Letter?)
@@ -126,6 +155,7 @@ test "whatever is played, the sentence shows just when the reading is right" (st
   for step in steps {
     action: Action = match step {
       :join(a, b, c) => :join(a, [b, c])
+      :tie(a, b) => :tie(a, [b])
       :swap(a, b) => :swap(a, b)
       :move(a, b, side, anchor) => :move([a, b], side, anchor)
       :fill(number, guess) => :fill(number, guess)

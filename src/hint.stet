@@ -3,7 +3,7 @@
 // Twins give a stone several solutions, and a join is only right or wrong in one of them. So a hint
 // first finds a solution that the player is close to, and then makes a join of that one. That
 // solution has every earlier hint's join, since those are tied for good.
-import ./order as orders { Join, Order, is_moved }
+import ./order as orders { Join, Order, is_moved, joins_of }
 import ./puzzle { Puzzle, twins_in_place_are_arranged }
 import ./stone { Stone, Strip }
 
@@ -11,21 +11,29 @@ import ./stone { Stone, Strip }
 pub type Hints { pub readonly given: List<Join>, pub readonly solution: Order }
   claim has_joins(@solution, @given)
 
+// The cuts are the player's ties that had to go, from left to right as they stood.
+pub data Hint { join: Join, cuts: List<Join> }
+
 pub fn Hints.new(width: Size) -> Hints { Hints { given: [], solution: orders.original(width) } }
 
 // Makes one join, or returns none if the strips need no more moving. The right strip brings along
 // those that are correctly joined to it, so that they stay together.
-pub fn Hints.give(edit self, edit puzzle: Puzzle) -> Join? {
-  proved require @are_for(puzzle.stone), has_joins(puzzle.order, @given)
+pub fn Hints.give(edit self, edit puzzle: Puzzle, edit ties: List<Join>) -> Hint? {
+  proved require @are_for(puzzle.stone),
+    has_joins(puzzle.order, @given),
+    has_joins(puzzle.order, ties)
   claim never panics
-  claim @are_for(puzzle.stone) and has_joins(puzzle.order, @given)
+  claim @are_for(puzzle.stone) and has_joins(puzzle.order, @given) and has_joins(puzzle.order, ties)
   claim (result is none) == (old puzzle).is_arranged()
-  claim if result is none { identical(puzzle, old puzzle) and identical(self, old self) }
-  claim if result is some(join) {
+  claim if result is none {
+    identical(puzzle, old puzzle) and identical(self, old self) and ties == old ties
+  }
+
+  claim if result is some(Hint { join, .. }) {
     not (old puzzle).order.are_joined(join.left, join.right) and @given == old @given + [join]
   }
 
-  claim if result is some(join) { belong_together((old puzzle).stone, join) }
+  claim if result is some(Hint { join, .. }) { belong_together((old puzzle).stone, join) }
   claim identical(puzzle.stone, (old puzzle).stone) and puzzle.guesses == (old puzzle).guesses
 
   if puzzle.is_arranged() { return none }
@@ -48,6 +56,7 @@ pub fn Hints.give(edit self, edit puzzle: Puzzle) -> Join? {
 
   end = end_of_run(puzzle.order, solution, column)
   prove every at, strip in solution { closest.column_of(strip) == at }
+  tied = joins_of(puzzle.order.strips).filter(each => ties.has(each))
   puzzle.move(solution[column..end], :after, solution[column - 1])
   prove every kept in @given { puzzle.order.are_joined(kept.left, kept.right) } by {
     run_moves_whole((old puzzle).order, puzzle.order, closest, column, end, kept)
@@ -56,7 +65,9 @@ pub fn Hints.give(edit self, edit puzzle: Puzzle) -> Join? {
   join = Join { left: solution[column - 1], right: solution[column] }
   @given.push(join)
   @solution = closest
-  join
+  cuts = tied.filter(tie => not puzzle.order.are_joined(tie.left, tie.right))
+  ties.retain(tie => not cuts.has(tie))
+  Hint { join, cuts }
 }
 
 // Goes by the table alone if that keeps every earlier hint. Otherwise it starts from the last

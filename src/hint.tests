@@ -4,9 +4,14 @@ import ./layout { Width }
 import ./samples { all_orders, order_of, puzzle_of, two_letter_sentences }
 import ./sentence
 
+fn Hints.give_untied(edit self, edit puzzle: Puzzle) -> Join? {
+  var ties = List<Join>()
+  @give(edit puzzle, edit ties)?.join
+}
+
 fn first_hint(edit puzzle: Puzzle) -> Join? {
   var hints = Hints(puzzle.stone.width())
-  hints.give(edit puzzle)
+  hints.give_untied(edit puzzle)
 }
 
 fn hinted(text: Str, strips: [Strip]) -> (Join?, List<Strip>) {
@@ -39,11 +44,11 @@ test "a hint still helps when every pair is right and the text is wrong" {
 test "after a hint, the player may still let twins trade places" {
   var puzzle = puzzle_of("see the sea", [1, 2, 5, 7, 8, 4, 3, 0, 6]), hints = Hints(9)
   first = Join { left: 0, right: 1 }
-  expect hints.give(edit puzzle) == first
+  expect hints.give_untied(edit puzzle) == first
 
   // The table reads SEA SEETHE, and has used the hint's SE for SEA.
   puzzle.move([1, 8, 6, 5, 2, 3, 4, 7], :after, 0)
-  expect hints.give(edit puzzle) == Join { left: 7, right: 0 } and puzzle.is_won()
+  expect hints.give_untied(edit puzzle) == Join { left: 7, right: 0 } and puzzle.is_won()
   expect puzzle.order.are_joined(first.left, first.right)
 }
 
@@ -65,7 +70,7 @@ fn expect_hints_to_finish(take puzzle: Puzzle) {
   for _ in 1..stone.width() {
     made = pairs(stone, puzzle.order.strips)
     missing = wanted.filter(pair => made.count(p => p == pair) < wanted.count(p => p == pair))
-    join = hints.give(edit puzzle) else break
+    join = hints.give_untied(edit puzzle) else break
     pair = pairs(stone, [join.left, join.right])[0]
     expect wanted.has(pair)
     expect missing.has(pair) or missing.is_empty()

@@ -43,6 +43,13 @@ pub fn Order.join_at(self, column: Size) -> Join {
   Join { left: @strips[column - 1], right: @strips[column] }
 }
 
+// Returns the joins of strips that stand in this order, from left to right.
+pub fn joins_of(strips: [Strip]) -> List<Join> {
+  require strips.size > 0
+
+  List.filled_by(strips.size - 1, at => Join { left: strips[at], right: strips[at + 1] })
+}
+
 pub fn Order.swap(edit self, a: Strip, b: Strip) {
   require a < @size(), b < @size()
   claim is_swapped(old self, self, a, b)

@@ -7,6 +7,8 @@ import ./stone { Strip }
 
 pub type Style = unicode | ascii
 
+pub data Ties { by_player: List<Join> = [], by_hint: List<Join> = [] }
+
 // Strips are numbered by where they were dealt, from 1, and keep their numbers as they move.
 pub fn number(dealt: Order, strip: Size) -> Int {
   require strip < dealt.size()
@@ -15,9 +17,9 @@ pub fn number(dealt: Order, strip: Size) -> Int {
   dealt.column_of(strip) + 1
 }
 
-// Returns the strips under their numbers, with = between two that a hint joined, and the reading.
-pub fn draw(puzzle: Puzzle, dealt: Order, hints: [Join], style: Style) -> List<Text> {
-  draw_view(view_of(puzzle), dealt, hints, style)
+// Returns the strips under their numbers, with a sign between two that are tied, and the reading.
+pub fn draw(puzzle: Puzzle, dealt: Order, ties: Ties, style: Style) -> List<Text> {
+  draw_view(view_of(puzzle), dealt, ties, style)
 }
 
 // All that the player can see of a puzzle. The code that draws is given nothing else.
@@ -44,7 +46,7 @@ pub proof fn views_only_what_shows(a: Puzzle, b: Puzzle) {
   reads_only_what_shows(a, b)
 }
 
-fn draw_view(view: View, dealt: Order, hints: [Join], style: Style) -> List<Text> {
+fn draw_view(view: View, dealt: Order, ties: Ties, style: Style) -> List<Text> {
   layout = view.layout
   (wall, top, bottom) = match style {
     :unicode =>
@@ -53,7 +55,7 @@ fn draw_view(view: View, dealt: Order, hints: [Join], style: Style) -> List<Text
       ("|", edge("+", "---", "+", "+", layout.width), edge("+", "---", "+", "+", layout.width))
   }
 
-  var lines: List<Text> = [heading(view.order, dealt, hints), top]
+  var lines: List<Text> = [heading(view.order, dealt, ties), top]
   for line, marks in view.lines {
     cells = marks.map(mark => cell(mark, layout.direction(line), style))
     lines.push(wall + cells.join(wall) + wall)
@@ -66,20 +68,32 @@ fn edge(first: Str, span: Str, between: Str, last: Str, width: Size) -> Text {
   first + List.filled(width, span).join(between) + last
 }
 
-// Writes a piece as its numbers with the ties between them, as in 1=9.
-pub fn label(piece: [Strip], dealt: Order) -> Text {
-  piece.map(strip => "{number(dealt, strip)}").join("=")
+// Writes a piece as its numbers with the ties between them, as in 1=9+4.
+pub fn label(piece: [Strip], dealt: Order, ties: Ties) -> Text {
+  var text = ""
+  for at, strip in piece {
+    if at > 0 {
+      text.add(ties.sign(Join { left: piece[at - 1], right: strip }))
+    }
+
+    text.add("{number(dealt, strip)}")
+  }
+
+  text
 }
 
-fn heading(order: Order, dealt: Order, hints: [Join]) -> Text {
+fn heading(order: Order, dealt: Order, ties: Ties) -> Text {
   var text = ""
   for column, strip in order.strips {
-    is_hinted = column > 0 and hints.has(order.join_at(column))
-    text.add(if is_hinted { "=" } else { " " })
+    text.add(if column > 0 { ties.sign(order.join_at(column)) } else { " " })
     text.add("{number(dealt, strip)}".pad_start(2) + " ")
   }
 
   text.trim_end()
+}
+
+fn Ties.sign(self, join: Join) -> Str {
+  if @by_hint.has(join) { "=" } else if @by_player.has(join) { "+" } else { " " }
 }
 
 // Each cell is three characters wide.

@@ -16,7 +16,7 @@ pub fn screens_keep_the_secret(a: Game, b: Game, style: Style) -> Bool {
   first == second and a.summary() == b.summary()
 }
 
-// Nor does a swap, a move or a guess, accepted or refused. They still differ only in secret
+// Nor does any action but a hint or a reveal, accepted or refused. They still differ only in secret
 // afterward, so this holds for a whole series.
 pub proof fn moves_and_guesses_keep_the_secret(a: Game, b: Game, action: Action) {
   require differ_only_in_secret(a, b), action is not (:hint | :reveal)
@@ -52,6 +52,7 @@ spec fn differ_only_in_secret(a: Game, b: Game) -> Bool {
   a.puzzle.looks_like(b.puzzle)
     and identical(a.dealt, b.dealt)
     and a.hints == b.hints
+    and a.ties == b.ties
     and a.move_count == b.move_count
     and a.is_revealed == b.is_revealed
 }
