@@ -3,7 +3,7 @@
 // Twins give a stone several solutions, and a join is only right or wrong in one of them. So a hint
 // first finds a solution that the player is close to, and then makes a join of that one. That
 // solution has every earlier hint's join, since those are tied for good.
-import ./order as orders { Join, Order, is_moved, joins_of }
+import ./order as orders { Join, Order, joins_of }
 import ./puzzle { Puzzle, twins_in_place_are_arranged }
 import ./stone { Stone, Strip }
 
@@ -16,8 +16,8 @@ pub data Hint { join: Join, cuts: List<Join> }
 
 pub fn Hints.new(width: Size) -> Hints { Hints { given: [], solution: orders.original(width) } }
 
-// Makes one join, or returns none if the strips need no more moving. The right strip brings along
-// those that are correctly joined to it, so that they stay together.
+// Makes one join and ties it, or returns none if the strips need no more moving. Any of the
+// player's ties that this parts is cut.
 pub fn Hints.give(edit self, edit puzzle: Puzzle, edit ties: List<Join>) -> Hint? {
   proved require @are_for(puzzle.stone),
     has_joins(puzzle.order, @given),
@@ -54,15 +54,10 @@ pub fn Hints.give(edit self, edit puzzle: Puzzle, edit ties: List<Join>) -> Hint
   prove puzzle.stone.are_twins(solution[column - 1], column - 1)
     and puzzle.stone.are_twins(solution[column], column)
 
-  end = end_of_run(puzzle.order, solution, column)
-  prove every at, strip in solution { closest.column_of(strip) == at }
+  join = closest.join_at(column)
+  group = brought_along(puzzle.order, closest, ties, join)
   tied = joins_of(puzzle.order.strips).filter(each => ties.has(each))
-  puzzle.move(solution[column..end], :after, solution[column - 1])
-  prove every kept in @given { puzzle.order.are_joined(kept.left, kept.right) } by {
-    run_moves_whole((old puzzle).order, puzzle.order, closest, column, end, kept)
-  }
-
-  join = Join { left: solution[column - 1], right: solution[column] }
+  puzzle.move(group, :after, join.left)
   @given.push(join)
   @solution = closest
   cuts = tied.filter(tie => not puzzle.order.are_joined(tie.left, tie.right))
@@ -204,16 +199,27 @@ fn choose_gap(table: Order, solution: [Strip], kinds: [Strip]) -> Size {
   fallback else panic("strips that are out of order lack some join")
 }
 
-// Returns the first column after `start` whose strip isn't joined to the one before it on the
-// table.
-fn end_of_run(table: Order, solution: [Strip], start: Size) -> Size {
-  require start < solution.size
-  claim start < result <= solution.size
-  claim result == solution.size or not table.are_joined(solution[result - 1], solution[result])
+// Returns the join's right strip, and all that's tied or correctly joined on its right. If that
+// would include the left strip, it stops at the first wrong tie.
+fn brought_along(table: Order, solution: Order, ties: [Join], join: Join) -> List<Strip> {
+  start = table.column_of(join.right)
+  var end = end_of_run(table, solution, ties, start)
+  if start < table.column_of(join.left) < end { end = end_of_run(table, solution, [], start) }
+  copy table.strips[start..end]
+}
 
-  var end = start + 1
-  while end < solution.size and table.are_joined(solution[end - 1], solution[end]) { end += 1 }
-  end
+// Returns the first column after `start` whose strip is neither tied nor correctly joined to the
+// one on its left.
+fn end_of_run(table: Order, solution: Order, ties: [Join], start: Size) -> Size {
+  require start < table.size()
+  claim start < result <= table.size()
+
+  for column in start + 1..table.size() {
+    link = table.join_at(column)
+    if not ties.has(link) and not solution.are_joined(link.left, link.right) { return column }
+  }
+
+  table.size()
 }
 
 fn count_pairs(kinds: [Strip], pair: [Strip]) -> Int {
@@ -256,44 +262,6 @@ proof fn joins_make_a_run(table: Order, strips: [Strip], at: Size) {
   claim table.column_of(strips[at]) == table.column_of(strips[0]) + at
 
   if at > 0 { joins_make_a_run(table, strips, at - 1) }
-}
-
-// Moving a whole run of a solution to its place parts none of that solution's joins.
-proof fn run_moves_whole(
-  was: Order,
-  now: Order,
-  solution: Order,
-  start: Size,
-  end: Size,
-  join: Join,
-) {
-  spec strips = solution.strips
-
-  require solution.size() == was.size(), 1 <= start < end <= solution.size()
-  require not was.are_joined(strips[start - 1], strips[start])
-  require end == strips.size or not was.are_joined(strips[end - 1], strips[end])
-  require is_moved(was, now, strips[start..end], :after, strips[start - 1])
-
-  claim if solution.are_joined(join.left, join.right) and was.are_joined(join.left, join.right) {
-    now.are_joined(join.left, join.right)
-  }
-
-  if solution.are_joined(join.left, join.right) and was.are_joined(join.left, join.right) {
-    spec at = solution.column_of(join.right)
-
-    // A join inside the run moves with it. Any other has neither of its strips in the run.
-    if not (start < at < end) {
-      prove solution.column_of(join.left) == at - 1
-      orders.bystanders_stay_joined(
-        was,
-        now,
-        strips[start..end],
-        strips[start - 1],
-        join.left,
-        join.right,
-      )
-    }
-  }
 }
 
 // The strips' kinds are all that a hint takes from the stone, and they only say which are twins.

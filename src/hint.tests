@@ -30,6 +30,28 @@ expect hinted("abac", [0, 3, 2, 1]) == (Join { left: 1, right: 0 }, [2, 1, 0, 3]
 // The text is right, though the twins have traded places.
 expect hinted("abac", [2, 1, 0, 3]) == (none, [2, 1, 0, 3])
 
+// Ties the strips in these columns to the ones on their left, and takes a hint, which joins 0
+// and 1.
+fn hinted_with_ties(strips: [Strip], tied: [Size]) -> (List<Strip>, List<(Strip, Strip)>) {
+  var puzzle = puzzle_of("abcdef", strips), hints = Hints(6)
+  var ties = tied.map(column => puzzle.order.join_at(column))
+  given = hints.give(edit puzzle, edit ties) else panic("the strips are out of order")
+  expect given.join == Join { left: 0, right: 1 } and ties.size + given.cuts.size == tied.size
+  (puzzle.order.strips, given.cuts.map(cut => (cut.left, cut.right)))
+}
+
+// It brings along a tie, a right join and a tie, and stops at a wrong join that isn't tied.
+expect hinted_with_ties([1, 3, 4, 2, 5, 0], [1, 3]) == ([5, 0, 1, 3, 4, 2], [])
+
+// Where that would bring the partner too, it cuts the first wrong tie.
+expect hinted_with_ties([1, 2, 5, 4, 0, 3], [1, 2, 3, 4]) == ([5, 4, 0, 1, 2, 3], [(2, 5)])
+
+expect hinted_with_ties([5, 1, 0, 4, 3, 2], [3, 2, 1])
+  == ([5, 0, 1, 4, 3, 2], [(5, 1), (1, 0), (0, 4)])
+
+// The piece that it moves may end just short of the partner.
+expect hinted_with_ties([1, 5, 0, 4, 3, 2], [1]) == ([0, 1, 5, 4, 3, 2], [])
+
 test "there's nothing to join when only a worn letter is left" {
   var puzzle = puzzle_of("abc def", [0, 1, 2], worn: [(0, 1)])
   expect first_hint(edit puzzle) is none and not puzzle.is_won()
@@ -110,6 +132,38 @@ test "with no twins, a hint adds a correct join and undoes none" {
       if before.order.are_joined(strip - 1, strip) {
         expect after.order.are_joined(strip - 1, strip)
       }
+    }
+  }
+}
+
+// Returns every way to tie neighbors on the table.
+fn all_ties(table: Order) -> List<List<Join>> {
+  var ways: List<List<Join>> = [[]]
+  for join in joins_of(table.strips) { ways += ways.map(ties => ties + [join]) }
+  ways
+}
+
+test "with no twins, a hint cuts only wrong ties and undoes no right join, however they're tied" {
+  for strips in all_orders(5).filter(strips => not strips.is_sorted()) {
+    before = puzzle_of("as the ox plows", strips)
+    for tied in all_ties(before.order) {
+      var after = copy before, ties = copy tied, hints = Hints(5)
+      given = hints.give(edit after, edit ties) else panic("the strips are out of order")
+      expect given.cuts.all(cut => cut.right != cut.left + 1)
+      expect has_joins(after.order, tied.filter(tie => not given.cuts.has(tie)))
+      expect has_joins(after.order, joins_of(strips).filter(join => join.right == join.left + 1))
+    }
+  }
+}
+
+test "hints alone finish a small stone with twins, however it's tied" {
+  set_time_limit(120s)
+  text = each("abab", "aaba", "abaca", "ababa", "aabba")
+  for strips in all_orders(text.size) {
+    for tied in all_ties(order_of(strips)) {
+      var puzzle = puzzle_of(text, strips), ties = copy tied, hints = Hints(text.size)
+      for _ in 1..text.size { _ = hints.give(edit puzzle, edit ties) }
+      expect puzzle.is_won() and has_joins(puzzle.order, ties + hints.given)
     }
   }
 }
