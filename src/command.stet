@@ -6,11 +6,15 @@ import ./sentence { Letter }
 pub type Action =
   | join(Int, List<Int>)
   | tie(Int, List<Int>)
+  | untie(Scope)
   | swap(Int, Int)
   | move(List<Int>, Side, Int)
   | fill(Int, Letter?)
   | hint
   | reveal
+
+// Which of the player's ties to cut.
+pub type Scope = between(Int, Int) | piece(Int) | all
 
 pub type Command = act(Action) | show | new | friend | help | quit
 
@@ -18,6 +22,7 @@ pub table Mistake | message: Str {
   unknown         | "I don't know that one. Type help for the commands."
   bad_join        | "List two or more strips to join, as in: 3 7 2"
   bad_tie         | "List two or more strips to tie, as in: tie 3 7 2"
+  bad_untie       | "Name two tied strips, or one, or all, as in: untie 3 7"
   bad_swap        | "Name two strips to swap, as in: swap 3 7"
   bad_move        | "Say which strips go before or after which, as in: move 3 7 before 2"
   bad_fill        | "Name a strip and a letter from A to Z, or ? to erase, as in: fill 3 e"
@@ -26,6 +31,8 @@ pub table Mistake | message: Str {
 pub const help = """
   3 7 2              join strips: 7 and 2 line up to the right of 3
   tie 3 7 2          join and tie them (+), so that they move as one piece
+  untie 3 7          cut the + between two strips
+  untie 3            cut every + in a strip's piece (untie all cuts them all)
   move 3 7 before 2  put one or more strips before, or after, another
   swap 3 7           make two strips trade places
   fill 3 e           restore the worn letter on strip 3 (fill 3 ? erases it)
@@ -56,6 +63,7 @@ fn parse_action(words: [Str]) -> Action {
     ["hint"] => :hint
     ["reveal"] => :reveal
     ["tie", ..] => parse_tie(words[1..]) else fail Mistake.bad_tie
+    ["untie", ..] => :untie(parse_scope(words[1..]) else fail Mistake.bad_untie)
     ["swap", ..] => parse_swap(words[1..]) else fail Mistake.bad_swap
     ["move", ..] => parse_move(words[1..]) else fail Mistake.bad_move
     ["fill", ..] => parse_fill(words[1..]) else fail Mistake.bad_fill
@@ -84,6 +92,15 @@ fn parse_join(words: [Str]) -> Action? {
 fn parse_tie(words: [Str]) -> Action? {
   if words.size < 2 { return none }
   :tie(try words[0].to_int(), try parse_numbers(words[1..]))
+}
+
+fn parse_scope(words: [Str]) -> Scope? {
+  match words {
+    ["all"] => :all
+    [strip] => :piece(try strip.to_int())
+    [a, b] => :between(try a.to_int(), try b.to_int())
+    else => none
+  }
 }
 
 fn parse_fill(words: [Str]) -> Action? {

@@ -5,6 +5,9 @@ expect parse("swap 3 12") == :act(:swap(3, 12))
 expect parse("3, 7, 2") == :act(:join(3, [7, 2]))
 expect parse("join 3 7") == :act(:join(3, [7]))
 expect parse("Tie 3, 7 2") == :act(:tie(3, [7, 2]))
+expect parse("untie 3, 7") == :act(:untie(:between(3, 7)))
+expect parse("untie 3") == :act(:untie(:piece(3)))
+expect parse("untie ALL") == :act(:untie(:all))
 expect parse("move 3 7 before 2") == :act(:move([3, 7], :before, 2))
 expect parse("Move 3 After 2") == :act(:move([3], :after, 2))
 expect parse("fill 3 e") == :act(:fill(3, 'E'))
@@ -14,6 +17,7 @@ expect parse(each("dance", "hint 3", "quit now")) fails :unknown
 expect parse([0xff]) fails :unknown
 expect parse(each("3", "3 e", "join", "join 3")) fails :bad_join
 expect parse(each("tie", "tie 3", "tie 3 e", "tie all")) fails :bad_tie
+expect parse(each("untie", "untie e", "untie 1 2 3", "untie all 3")) fails :bad_untie
 expect parse(each("swap", "swap 3", "swap 1 2 3", "swap 1 99999999999999999999")) fails :bad_swap
 
 expect parse(

@@ -1,7 +1,7 @@
 // One puzzle from its deal to its end, as the player acts on it by the strips' numbers.
 part secrecy
 
-import ./command { Action }
+import ./command { Action, Scope }
 import ./hint { Hints, has_joins }
 import ./order { Join, Order, are_distinct, are_runs_swapped, is_moved, joins_of }
 import ./picture { Style }
@@ -32,6 +32,7 @@ pub type Refusal =
   | no_such_strip(Int)
   | named_twice(Int)
   | piece_named_twice(Text)
+  | nothing_to_cut
   | not_worn(Int)
 
 pub fn Refusal.message(self) -> Text {
@@ -40,6 +41,7 @@ pub fn Refusal.message(self) -> Text {
     :no_such_strip(number) => "There's no strip {number}."
     :named_twice(number) => "You named strip {number} twice."
     :piece_named_twice(label) => "The piece {label} is tied, and moves only as a whole."
+    :nothing_to_cut => "There's no + there to cut."
     :not_worn(number) => "Strip {number} has no worn letter."
   }
 }
@@ -84,7 +86,7 @@ pub fn Game.act(edit self, action: Action) -> Text? {
   claim if succeeds { @is_revealed == (action is :reveal) }
   claim if action is not (:fill(_, _) | :reveal) { @puzzle.guesses == old @puzzle.guesses }
   claim if action is not (:hint | :reveal) { @hints == old @hints }
-  claim if action is not (:tie(_, _) | :hint | :reveal) { @ties == old @ties }
+  claim if action is not (:tie(_, _) | :untie(_) | :hint | :reveal) { @ties == old @ties }
 
   claim if succeeds {
     @move_count
@@ -107,6 +109,7 @@ pub fn Game.act(edit self, action: Action) -> Text? {
 
       @count_move()
     }
+    :untie(scope) => @untie(scope)
     :swap(a, b) => {
       strips = @find_strips([a, b])
       (first, second) = (@pieces().run_of(strips[0]), @pieces().run_of(strips[1]))
@@ -141,6 +144,19 @@ pub fn Game.act(edit self, action: Action) -> Text? {
 
 // This would overflow after 2^56 moves, which is the only way that an action can panic.
 fn Game.count_move(edit self) { @move_count += 1 }
+
+fn Game.untie(edit self, scope: Scope) {
+  // A tie is cut if both of its strips are among these.
+  strips = match scope {
+    :between(a, b) => @find_strips([a, b])
+    :piece(number) => @pieces().piece_of(@find_strip(number))
+    :all => @dealt.strips
+  }
+
+  kept = @ties.filter(tie => not (strips.has(tie.left) and strips.has(tie.right)))
+  if kept.size == @ties.size { fail Refusal.nothing_to_cut }
+  @ties = kept
+}
 
 fn Game.give_hint(edit self) -> Text {
   given = @hints.give(edit @puzzle, edit @ties)
@@ -207,6 +223,7 @@ fn Game.find_strips(self, numbers: [Int]) -> List<Strip> {
 spec fn Game.allows(self, action: Action) -> Bool {
   not @is_revealed and not @puzzle.is_won() and match action {
     :join(first, rest) | :tie(first, rest) => @is_list_of_pieces([first] + rest)
+    :untie(scope) => @ties.any(tie => @is_in_scope(tie, scope))
     :swap(a, b) => @are_different_pieces(a, b)
     :move(group, _, anchor) => @is_list_of_pieces(group)
       and @has_strip(anchor)
@@ -234,6 +251,8 @@ spec fn is_carried_out(action: Action, was: Game, now: Game) -> Bool {
           })
       }
     }
+    :untie(scope) => identical(now.puzzle, was.puzzle)
+      and now.ties == was.ties.filter(tie => not was.is_in_scope(tie, scope))
     :swap(a, b) => are_runs_swapped(
       was.puzzle.order,
       now.puzzle.order,
@@ -264,6 +283,18 @@ spec fn is_lined_up(was: Order, now: Order, strips: [Strip]) -> Bool {
 }
 
 spec fn Game.is_tied(self, join: Join) -> Bool { @ties.has(join) or @hints.given.has(join) }
+
+spec fn Game.is_in_scope(self, tie: Join, scope: Scope) -> Bool {
+  match scope {
+    :between(a, b) => @has_strip(a)
+      and @has_strip(b)
+      and (tie == Join { left: @strip_numbered(a), right: @strip_numbered(b) }
+        or tie == Join { left: @strip_numbered(b), right: @strip_numbered(a) })
+    :piece(number) =>
+      @has_strip(number) and @pieces().share_a_piece(@strip_numbered(number), tie.left)
+    :all => true
+  }
+}
 
 spec fn Game.is_list_of_pieces(self, numbers: [Int]) -> Bool {
   @are_different_strips(numbers) and @pieces().are_named_once(@strips_numbered(numbers))

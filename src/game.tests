@@ -116,6 +116,31 @@ test "a hint names the ties that it cuts, from left to right" {
   expect game.heading() == "  1   2 = 4   3"
 }
 
+test "untying cuts the + that it names, and neither moves a strip nor counts as a move" {
+  (scope, heading) = each(
+    (Scope.between(1, 2), "  1   2 = 4 + 3"),
+    (Scope.between(3, 4), "  1 + 2 = 4   3"),
+    (Scope.piece(1), "  1   2 = 4   3"),
+    (Scope.all, "  1   2 = 4   3"),
+  )
+
+  var game = sample()
+  for action in [Action.hint, :tie(1, [2, 3]), :untie(scope)] { _ = game.act(action) }
+  expect game.heading() == heading and game.move_count == 1
+}
+
+test "untying is refused unless it names strips with a + to cut" {
+  var game = sample()
+  expect game.act(:untie(:all)) fails :nothing_to_cut
+  for action in [Action.hint, :tie(1, [3])] { _ = game.act(action) }
+  expect game.act(
+    :untie(each(Scope.between(2, 4), :between(3, 2), :piece(4)))
+  ) fails :nothing_to_cut
+  expect game.act(:untie(:between(1, 1))) fails :named_twice(1)
+  expect game.act(:untie(:between(1, 5))) fails :no_such_strip(5)
+  expect game.act(:untie(:piece(0))) fails :no_such_strip(0)
+}
+
 test "giving up drops every tie" {
   var game = sample()
   for action in [Action.hint, :tie(1, [3]), :reveal] { _ = game.act(action) }
@@ -145,6 +170,7 @@ type Number = Int where 0 <= it <= 5
 type Step =
   | join(Number, Number, Number)
   | tie(Number, Number)
+  | untie(Number)
   | swap(Number, Number)
   | move(Number, Number, Side, Number)
   | fill(Number, Letter?)
@@ -156,6 +182,7 @@ test "whatever is played, the sentence shows just when the reading is right" (st
     action: Action = match step {
       :join(a, b, c) => :join(a, [b, c])
       :tie(a, b) => :tie(a, [b])
+      :untie(number) => :untie(:piece(number))
       :swap(a, b) => :swap(a, b)
       :move(a, b, side, anchor) => :move([a, b], side, anchor)
       :fill(number, guess) => :fill(number, guess)

@@ -66,6 +66,7 @@ type Number = Int where 1 <= it <= 7
 type Turn =
   | join(Number, Number)
   | tie(Number, Number)
+  | untie(Number)
   | swap(Number, Number)
   | move(Number, Side, Number)
   | fill(Number, FewLetters)
@@ -81,6 +82,7 @@ test "no reply to a guess, a move or a hint depends on a dealt stone's worn lett
   actions = turns.map(turn => match turn {
     :join(a, b) => Action.join(a, [b])
     :tie(a, b) => :tie(a, [b])
+    :untie(number) => :untie(:piece(number))
     :swap(a, b) => :swap(a, b)
     :move(number, side, anchor) => :move([number], side, anchor)
     :fill(number, guess) => :fill(number, guess)
