@@ -135,3 +135,233 @@ test "a terminal doesn't echo the friend's sentence" with scenarios {
     expect becomes_true(1s, () => process.terminal_output().contains("a secret"))
   })
 }
+
+// Plays a transcript, in which "> " marks what's typed. It leaves out the stone and its reading.
+fn expect_transcript(transcript: Str) {
+  typed = transcript.lines().filter_map(line => line.strip_prefix("> "))
+  said = replies("--seed 1 --ascii", typed)
+  var played = List<Text>()
+  for turn, line in typed {
+    played.push("> {line}")
+    for printed in said[turn + 1].lines() {
+      is_stone = ["+-", "|", "Reading:"].any(start => printed.starts_with(start))
+      if not is_stone and not printed.is_empty() { played.push(printed) }
+    }
+  }
+
+  expect played.join("\n") == transcript
+}
+
+test "every right pair, tied once in any order, restores the stone" with scenarios {
+  with_tool(() => expect_transcript("""
+    > tie 8 3
+      1   2   4   5   6   7   8 + 3   9
+    > tie 5 7
+      1   2   4   5 + 7   6   8 + 3   9
+    > tie 2 6
+      1   2 + 6   4   5 + 7   8 + 3   9
+    > tie 1 9
+      1 + 9   2 + 6   4   5 + 7   8 + 3
+    > tie 4 8
+      1 + 9   2 + 6   4 + 8 + 3   5 + 7
+    > tie 7 2
+      1 + 9   4 + 8 + 3   5 + 7 + 2 + 6
+    > tie 9 5
+      1 + 9 + 5 + 7 + 2 + 6   4 + 8 + 3
+    > tie 6 4
+      1 + 9 + 5 + 7 + 2 + 6 + 4 + 8 + 3
+    > fill 5 h
+      1 + 9 + 5 + 7 + 2 + 6 + 4 + 8 + 3
+    > fill 6 o
+      1 + 9 + 5 + 7 + 2 + 6 + 4 + 8 + 3
+    > fill 8 e
+      1 + 9 + 5 + 7 + 2 + 6 + 4 + 8 + 3
+    Restored, in 8 moves with 0 hints!
+        The general took the credit, but the mules carried the war.
+    Type new, friend or quit.
+    > untie all
+    This stone is finished. Type new, friend or quit.
+    """))
+}
+
+test "a strip's number stands for its piece" with scenarios {
+  with_tool(() => expect_transcript("""
+    > tie 1 9 5
+      1 + 9 + 5   2   3   4   6   7   8
+    > move 9 after 4
+      2   3   4   1 + 9 + 5   6   7   8
+    > swap 5 8
+      2   3   4   8   6   7   1 + 9 + 5
+    > move 2 before 9
+      3   4   8   6   7   2   1 + 9 + 5
+    > 3 5
+      3   1 + 9 + 5   4   8   6   7   2
+    > 1 5 7
+      3   1 + 9 + 5   7   4   8   6   2
+    > tie 4 6
+      3   1 + 9 + 5   7   4 + 6   8   2
+    > tie 9 6
+      3   1 + 9 + 5 + 4 + 6   7   8   2
+    > move 1 9 5 after 8
+      3   7   8   1 + 9 + 5 + 4 + 6   2
+    """))
+}
+
+test "mistakes with pieces are explained, and change nothing" with scenarios {
+  with_tool(() => expect_transcript("""
+    > tie 1 9 5
+      1 + 9 + 5   2   3   4   6   7   8
+    > 9 1
+    The piece 1+9+5 is tied, and moves only as a whole.
+    > swap 1 5
+    The piece 1+9+5 is tied, and moves only as a whole.
+    > 1 3 5
+    The piece 1+9+5 is tied, and moves only as a whole.
+    > move 9 after 1
+    The piece 1+9+5 is tied, and moves only as a whole.
+    > tie 5 1
+    The piece 1+9+5 is tied, and moves only as a whole.
+    > tie 3
+    List two or more strips to tie, as in: tie 3 7 2
+    > tie 3 3
+    You named strip 3 twice.
+    > tie 3 10
+    There's no strip 10.
+    > untie
+    Name two tied strips, or one, or all, as in: untie 3 7
+    > untie 1 5
+    There's no + there to cut.
+    > untie 3
+    There's no + there to cut.
+    > show
+      1 + 9 + 5   2   3   4   6   7   8
+    """))
+}
+
+test "ties can be cut, and aren't needed to win" with scenarios {
+  with_tool(() => expect_transcript("""
+    > tie 1 9 5 7
+      1 + 9 + 5 + 7   2   3   4   6   8
+    > tie 4 8 3
+      1 + 9 + 5 + 7   2   4 + 8 + 3   6
+    > untie 5 9
+      1 + 9   5 + 7   2   4 + 8 + 3   6
+    > swap 1 7
+      5 + 7   1 + 9   2   4 + 8 + 3   6
+    > untie 3
+      5 + 7   1 + 9   2   4   8   3   6
+    > untie all
+      5   7   1   9   2   4   8   3   6
+    > untie all
+    There's no + there to cut.
+    > 1 9 5 7 2 6 4 8 3
+      1   9   5   7   2   6   4   8   3
+    > fill 5 h
+      1   9   5   7   2   6   4   8   3
+    > fill 6 o
+      1   9   5   7   2   6   4   8   3
+    > fill 8 e
+      1   9   5   7   2   6   4   8   3
+    Restored, in 4 moves with 0 hints!
+        The general took the credit, but the mules carried the war.
+    Type new, friend or quit.
+    """))
+}
+
+test "a hint's tie can't be cut" with scenarios {
+  with_tool(() => expect_transcript("""
+    > hint
+    Hint: strip 9 joins on to the right of strip 1.
+      1 = 9   2   3   4   5   6   7   8
+    > 3 9
+      2   3   1 = 9   4   5   6   7   8
+    > untie 1 9
+    There's no + there to cut.
+    > tie 1 9 4
+      2   3   1 = 9 + 4   5   6   7   8
+    > swap 1 4
+    The piece 1=9+4 is tied, and moves only as a whole.
+    > untie 1
+      2   3   1 = 9   4   5   6   7   8
+    > untie all
+    There's no + there to cut.
+    """))
+}
+
+test "a hint cuts the ties that are in its way" with scenarios {
+  with_tool(() => expect_transcript("""
+    > tie 1 4
+      1 + 4   2   3   5   6   7   8   9
+    > tie 3 9 2
+      1 + 4   3 + 9 + 2   5   6   7   8
+    > hint
+    Hint: strip 9 joins on to the right of strip 1.
+    It cut your tie between strips 1 and 4.
+    It cut your tie between strips 3 and 9.
+      1 = 9 + 2   4   3   5   6   7   8
+    > hint
+    Hint: strip 5 joins on to the right of strip 9.
+    It cut your tie between strips 9 and 2.
+      1 = 9 = 5   2   4   3   6   7   8
+    """))
+}
+
+test "a hint cuts a wrong tie that would bring its partner along, and reveal drops the rest"
+    with scenarios {
+  with_tool(() => expect_transcript("""
+    > tie 9 5 3 1
+      2   4   6   7   8   9 + 5 + 3 + 1
+    > hint
+    Hint: strip 9 joins on to the right of strip 1.
+    It cut your tie between strips 5 and 3.
+      2   4   6   7   8   3 + 1 = 9 + 5
+    > reveal
+      1   9   5   7   2   6   4   8   3
+    It said:
+        The general took the credit, but the mules carried the war.
+    Type new, friend or quit.
+    """))
+}
+
+test "a hint brings along ties and right joins, link by link" with scenarios {
+  with_tool(() => expect_transcript("""
+    > tie 9 4
+      1   2   3   5   6   7   8   9 + 4
+    > tie 8 2
+      1   3   5   6   7   8 + 2   9 + 4
+    > 4 8
+      1   3   5   6   7   9 + 4   8 + 2
+    > hint
+    Hint: strip 9 joins on to the right of strip 1.
+      1 = 9 + 4   8 + 2   3   5   6   7
+    """))
+}
+
+test "the help lists the commands" with scenarios {
+  with_tool(() => {
+    expect replies("", ["help"])[1].contains("""
+        3 7 2              join strips: 7 and 2 line up to the right of 3
+        tie 3 7 2          join and tie them (+), so that they move as one piece
+        untie 3 7          cut the + between two strips
+        untie 3            cut every + in a strip's piece (untie all cuts them all)
+        move 3 7 before 2  put one or more strips before, or after, another
+        swap 3 7           make two strips trade places
+        fill 3 e           restore the worn letter on strip 3 (fill 3 ? erases it)
+        hint               join and tie (=) two strips that belong together
+        show               draw the strips again
+        reveal             give up, and see the sentence
+        new                start another puzzle
+        friend             let a friend type the sentence, unseen
+        help               list these commands
+        quit               leave
+      """)
+  })
+}
+
+test "a new stone has no ties" with scenarios {
+  with_tool(() => {
+    said = replies("--seed 1", ["hint", "tie 2 3", each("new", "friend\nMeet me at noon.")])
+    expect said[2].contains("=") and said[2].contains("+")
+    expect not said[3].contains("=") and not said[3].contains("+")
+  })
+}
