@@ -224,3 +224,27 @@ test "on stones full of twins, each hint adds a = and takes none away" (seed: In
     }
   }
 }
+
+test "after any ties and hints on a stone full of twins, the player can win by hand" (seed: Int) {
+  var rng = random.new(seed)
+  width = 4 + rng.below(16)
+  text = List.filled_by(width + rng.below(4), _ => "{Char(u8(65 + rng.below(3)))}").join("")
+  var game = Game(deal.deal(sentence.parse(text), width, edit rng))
+  for _ in 0..width {
+    tie = Action.tie(1 + rng.below(width), [1 + rng.below(width)])
+    _ = game.act(if rng.chance(0.3) { :hint } else { tie }) catch _ { none }
+  }
+
+  numbers = game.hints.solution.strips.map(strip => picture.number(game.dealt, strip))
+  var actions: List<Action> = [:untie(:all), :join(numbers[0], numbers[1..])]
+  for strip in 0..width {
+    letter = game.puzzle.stone.worn_letter(strip) else continue
+    actions.push(:fill(picture.number(game.dealt, strip), letter))
+  }
+
+  for action in actions {
+    _ = game.act(action) catch :over | :nothing_to_cut { none }
+  }
+
+  expect game.puzzle.is_won()
+}

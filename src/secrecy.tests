@@ -139,3 +139,22 @@ test "and by whether a worn letter lets a gap stay out of place" {
   expect plain.played(:hint).reply == nothing_to_join
   expect other.played(:hint).reply == "Hint: strip 1 joins on to the right of strip 2."
 }
+
+test "a wrong tie gets the same answer as a right one" (
+  turns: [(Number, Number, Bool); 8],
+  seed: Int,
+) {
+  var strips: List<Strip> = [0, 1, 2, 3, 4, 5, 6], rng = random.new(seed)
+  rng.shuffle(edit strips)
+
+  // Every tie from one number to the next is right on the first stone. A worn letter rules out a
+  // win.
+  var first = Game(puzzle_of("as the ox plows", strips.sorted(), worn: [(0, 0)]))
+  var second = Game(puzzle_of("as the ox plows", strips, worn: [(0, 0)]))
+  for (a, b, is_tie) in turns {
+    action: Action = if is_tie { :tie(a, [b]) } else { :untie(:between(a, b)) }
+    (one, other) = (first.played(action), second.played(action))
+    (first, second) = (one.game, other.game)
+    expect one.reply == other.reply and first.show(:ascii)[0] == second.show(:ascii)[0]
+  }
+}
