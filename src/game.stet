@@ -2,10 +2,10 @@
 part secrecy
 
 import ./command { Action, Scope }
-import ./hint { Hints, has_joins }
-import ./order { Join, Order, are_distinct, are_runs_swapped, is_moved, joins_of }
+import ./hint { Hint, Hints, has_joins }
+import ./order { Join, Order, Side, are_distinct, are_runs_swapped, is_moved, joins_of }
 import ./picture { Style }
-import ./pieces { NamedTwice, Pieces }
+import ./pieces { NamedTwice, Pieces, Ties }
 import ./puzzle { Puzzle }
 import ./stone { Strip }
 
@@ -65,10 +65,10 @@ pub fn Game.show(self, style: Style) -> List<Text> {
   claim if @is_revealed or @puzzle.is_won() {
     result.has("    {@puzzle.stone.sentence.text}")
   } else {
-    result == picture.draw(@puzzle, @dealt, @drawn_ties(), style)
+    result == picture.draw(@puzzle, @dealt, @all_ties(), style)
   }
 
-  lines = picture.draw(@puzzle, @dealt, @drawn_ties(), style)
+  lines = picture.draw(@puzzle, @dealt, @all_ties(), style)
   if not @is_over() { return lines }
 
   moves = @move_count.with_noun("move", "moves")
@@ -88,6 +88,15 @@ pub fn Game.act(edit self, action: Action) -> Text? {
   claim if action is not (:hint | :reveal) { @hints == old @hints }
   claim if action is not (:tie(_, _) | :untie(_) | :hint | :reveal) { @ties == old @ties }
 
+  // With no twins, a hint undoes no right join, and so cuts only wrong ties.
+  claim if action is :hint and @puzzle.stone.has_no_twins() {
+    every strip in 1..@puzzle.stone.width() {
+      if (old @puzzle.order).are_joined(strip - 1, strip) {
+        @puzzle.order.are_joined(strip - 1, strip)
+      }
+    }
+  }
+
   claim if succeeds {
     @move_count
       == old @move_count + Int(action is :join(_, _) | :tie(_, _) | :swap(_, _) | :move(_, _, _))
@@ -95,36 +104,11 @@ pub fn Game.act(edit self, action: Action) -> Text? {
 
   if @is_over() { fail Refusal.over }
   match action {
-    :join(first, rest) => {
-      strips = @expand(@find_strips([first] + rest))
-      @puzzle.move(strips[1..], :after, strips[0])
-      @count_move()
-    }
-    :tie(first, rest) => {
-      strips = @expand(@find_strips([first] + rest))
-      @puzzle.move(strips[1..], :after, strips[0])
-      for join in joins_of(strips) {
-        if not @hints.given.has(join) { @ties.push_unique(join) }
-      }
-
-      @count_move()
-    }
+    :join(first, rest) => _ = @join([first] + rest)
+    :tie(first, rest) => @tie([first] + rest)
     :untie(scope) => @untie(scope)
-    :swap(a, b) => {
-      strips = @find_strips([a, b])
-      (first, second) = (@pieces().run_of(strips[0]), @pieces().run_of(strips[1]))
-      if first == second { fail @named_twice(strips[0]) }
-      @puzzle.swap_runs(first, second)
-      @count_move()
-    }
-    :move(group, side, anchor) => {
-      strips = @find_strips([anchor] + group)
-      moved = @expand(strips[1..])
-      if moved.has(strips[0]) { fail @named_twice(strips[0]) }
-      edge = @pieces().edge_of(strips[0], side)
-      @puzzle.move(moved, side, edge)
-      @count_move()
-    }
+    :swap(a, b) => @swap(a, b)
+    :move(group, side, anchor) => @move(group, side, anchor)
     :fill(number, guess) => {
       strip = @find_strip(number)
       if @puzzle.stone.worn_lines[strip] is none { fail Refusal.not_worn(number) }
@@ -145,12 +129,90 @@ pub fn Game.act(edit self, action: Action) -> Text? {
 // This would overflow after 2^56 moves, which is the only way that an action can panic.
 fn Game.count_move(edit self) { @move_count += 1 }
 
+// Returns the strips that it lined up.
+fn Game.join(edit self, numbers: [Int]) -> List<Strip> {
+  proved require numbers.size > 0
+  claim never panics except [Game.count_move]
+  claim succeeds == (old self).is_list_of_pieces(numbers)
+  claim if fails { identical(self, old self) }
+  claim if succeeds {
+    only_moved(old self, self)
+      and result == (old self).strips_listed(numbers)
+      and is_lined_up(old @puzzle.order, @puzzle.order, result)
+  }
+
+  claim if succeeds {
+    every at in 1..result.size { @puzzle.order.are_joined(result[at - 1], result[at]) }
+  }
+
+  spec was = @pieces()
+  named = @find_strips(numbers)
+  strips = @expand(named)
+  prove was.share_a_piece(named[0], named[0])
+  prove strips.has(named[0])
+  @puzzle.move(strips[1..], :after, strips[0])
+  proof pieces.lining_up_keeps_ties(was, @puzzle.order, strips)
+  @count_move()
+  strips
+}
+
+fn Game.tie(edit self, numbers: [Int]) {
+  proved require numbers.size > 0
+  claim never panics except [Game.count_move]
+  claim succeeds == (old self).is_list_of_pieces(numbers)
+  claim if fails { identical(self, old self) }
+
+  joins = joins_of(@join(numbers))
+  @ties += joins.filter(join => not @all_ties().has(join))
+}
+
+fn Game.swap(edit self, a: Int, b: Int) {
+  spec was = @pieces()
+  strips = @find_strips([a, b])
+  (first, second) = (@pieces().run_of(strips[0]), @pieces().run_of(strips[1]))
+  if first == second { fail @named_twice(strips[0]) }
+  @puzzle.swap_runs(first, second)
+  proof pieces.swapping_keeps_ties(was, @puzzle.order, first, second)
+  @count_move()
+}
+
+fn Game.move(edit self, group: [Int], side: Side, anchor: Int) {
+  spec was = @pieces()
+  strips = @find_strips([anchor] + group)
+  moved = @expand(strips[1..])
+  if moved.has(strips[0]) { fail @named_twice(strips[0]) }
+  edge = @pieces().edge_of(strips[0], side)
+  @puzzle.move(moved, side, edge)
+  proof pieces.moving_keeps_ties(was, @puzzle.order, moved, side, edge)
+  @count_move()
+}
+
 fn Game.untie(edit self, scope: Scope) {
+  claim never panics
+  claim succeeds == (old @ties).any(tie => (old self).is_in_scope(tie, scope))
+  claim if fails { identical(self, old self) }
+  claim @ties == (old @ties).filter(tie => not (old self).is_in_scope(tie, scope))
+  claim identical(@puzzle, old @puzzle)
+    and identical(@hints, old @hints)
+    and @move_count == old @move_count
+    and @is_revealed == old @is_revealed
+
+  prove every tie in @ties { tie.left != tie.right } by {
+    prove @puzzle.order.column_of(tie.left) + 1 == @puzzle.order.column_of(tie.right)
+  }
+
   // A tie is cut if both of its strips are among these.
   strips = match scope {
     :between(a, b) => @find_strips([a, b])
     :piece(number) => @pieces().piece_of(@find_strip(number))
     :all => @dealt.strips
+  }
+
+  prove every tie in @ties {
+    @is_in_scope(tie, scope) == (strips.has(tie.left) and strips.has(tie.right))
+  } by {
+    prove @puzzle.order.column_of(tie.left) + 1 == @puzzle.order.column_of(tie.right)
+    prove @pieces().is_tied_at(@puzzle.order.column_of(tie.right))
   }
 
   kept = @ties.filter(tie => not (strips.has(tie.left) and strips.has(tie.right)))
@@ -162,32 +224,45 @@ fn Game.give_hint(edit self) -> Text {
   given = @hints.give(edit @puzzle, edit @ties)
     else return "No strips are left to join. Only a worn letter is missing or wrong."
 
-  (left, right) = @numbers_of(given.join)
+  describe(given, @dealt)
+}
+
+fn describe(given: Hint, dealt: Order) -> Text {
+  proved require every join in [given.join] + given.cuts {
+    join.left < dealt.size() and join.right < dealt.size()
+  }
+
+  claim never panics
+
+  (left, right) = numbers_of(given.join, dealt)
   var message = "Hint: strip {right} joins on to the right of strip {left}."
   for cut in given.cuts {
-    (a, b) = @numbers_of(cut)
+    (a, b) = numbers_of(cut, dealt)
     message.add("\nIt cut your tie between strips {a} and {b}.")
   }
 
   message
 }
 
-fn Game.numbers_of(self, join: Join) -> (Int, Int) {
-  (picture.number(@dealt, join.left), picture.number(@dealt, join.right))
+fn numbers_of(join: Join, dealt: Order) -> (Int, Int) {
+  (picture.number(dealt, join.left), picture.number(dealt, join.right))
 }
 
-fn Game.drawn_ties(self) -> picture.Ties {
-  picture.Ties { by_player: @ties, by_hint: @hints.given }
-}
+fn Game.all_ties(self) -> Ties { Ties { by_player: @ties, by_hint: @hints.given } }
 
-fn Game.pieces(self) -> Pieces { Pieces { table: @puzzle.order, ties: @ties + @hints.given } }
+fn Game.pieces(self) -> Pieces { Pieces { table: @puzzle.order, ties: @all_ties() } }
 
 fn Game.expand(self, named: [Strip]) -> List<Strip> {
+  proved require every strip in named { strip < @dealt.size() }
+
   @pieces().expand(named) catch NamedTwice { strip } { fail @named_twice(strip) }
 }
 
 fn Game.named_twice(self, strip: Strip) -> Refusal {
-  :piece_named_twice(picture.label(@pieces().piece_of(strip), @dealt, @drawn_ties()))
+  proved require strip < @dealt.size()
+  claim never panics
+
+  :piece_named_twice(picture.label(@pieces().piece_of(strip), @dealt, @all_ties()))
 }
 
 fn Game.find_strip(self, number: Int) -> Strip {
@@ -235,18 +310,14 @@ spec fn Game.allows(self, action: Action) -> Bool {
 }
 
 spec fn is_carried_out(action: Action, was: Game, now: Game) -> Bool {
-  pieces = was.pieces()
   match action {
-    :join(first, rest) => is_lined_up(
-      was.puzzle.order,
-      now.puzzle.order,
-      pieces.whole(was.strips_numbered([first] + rest)),
-    )
+    :join(first, rest) =>
+      is_lined_up(was.puzzle.order, now.puzzle.order, was.strips_listed([first] + rest))
     :tie(first, rest) => {
-      strips = pieces.whole(was.strips_numbered([first] + rest))
+      strips = was.strips_listed([first] + rest)
       is_lined_up(was.puzzle.order, now.puzzle.order, strips) and every join: Join {
-        now.is_tied(join)
-          == (was.is_tied(join) or any at in 1..strips.size {
+        now.all_ties().has(join)
+          == (was.all_ties().has(join) or any at in 1..strips.size {
             join.left == strips[at - 1] and join.right == strips[at]
           })
       }
@@ -256,15 +327,15 @@ spec fn is_carried_out(action: Action, was: Game, now: Game) -> Bool {
     :swap(a, b) => are_runs_swapped(
       was.puzzle.order,
       now.puzzle.order,
-      pieces.run_of(was.strip_numbered(a)),
-      pieces.run_of(was.strip_numbered(b)),
+      was.pieces().run_of(was.strip_numbered(a)),
+      was.pieces().run_of(was.strip_numbered(b)),
     )
     :move(group, side, anchor) => is_moved(
       was.puzzle.order,
       now.puzzle.order,
-      pieces.whole(was.strips_numbered(group)),
+      was.strips_listed(group),
       side,
-      pieces.edge_of(was.strip_numbered(anchor), side),
+      was.pieces().edge_of(was.strip_numbered(anchor), side),
     )
     :fill(number, guess) => identical(now.puzzle.order, was.puzzle.order)
       and now.puzzle.guesses == was.puzzle.guesses.with_item_at(was.strip_numbered(number), guess)
@@ -273,6 +344,7 @@ spec fn is_carried_out(action: Action, was: Game, now: Game) -> Bool {
       and now.hints.given == was.hints.given + [join]
       and hint.belong_together(was.puzzle.stone, join)
       and not was.puzzle.order.are_joined(join.left, join.right)
+      and now.ties == was.ties.filter(tie => now.puzzle.order.are_joined(tie.left, tie.right))
     :reveal => now.puzzle.looks_unbroken() and now.hints.given.is_empty() and now.ties.is_empty()
   }
 }
@@ -282,7 +354,17 @@ spec fn is_lined_up(was: Order, now: Order, strips: [Strip]) -> Bool {
   strips.size > 0 and is_moved(was, now, strips[1..], :after, strips[0])
 }
 
-spec fn Game.is_tied(self, join: Join) -> Bool { @ties.has(join) or @hints.given.has(join) }
+spec fn only_moved(was: Game, now: Game) -> Bool {
+  now.puzzle.guesses == was.puzzle.guesses
+    and identical(now.hints, was.hints)
+    and now.ties == was.ties
+    and now.move_count == was.move_count + 1
+    and now.is_revealed == was.is_revealed
+}
+
+spec fn Game.strips_listed(self, numbers: [Int]) -> [Strip] {
+  @pieces().whole(@strips_numbered(numbers))
+}
 
 spec fn Game.is_in_scope(self, tie: Join, scope: Scope) -> Bool {
   match scope {

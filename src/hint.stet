@@ -3,18 +3,21 @@
 // Twins give a stone several solutions, and a join is only right or wrong in one of them. So a hint
 // first finds a solution that the player is close to, and then makes a join of that one. That
 // solution has every earlier hint's join, since those are tied for good.
-import ./order as orders { Join, Order, joins_of }
+import ./layout { Width }
+import ./order as orders { Join, Order, are_distinct, is_moved, joins_of }
 import ./puzzle { Puzzle, twins_in_place_are_arranged }
 import ./stone { Stone, Strip }
 
 // The joins that hints have tied on one stone, and the solution that the latest one came from.
 pub type Hints { pub readonly given: List<Join>, pub readonly solution: Order }
-  claim has_joins(@solution, @given)
+  claim has_joins(@solution, @given) and are_distinct(@given)
+  // Each hint makes another of the solution's joins, so hints alone put the strips in order.
+  claim @given.size < @solution.size()
 
 // The cuts are the player's ties that had to go, from left to right as they stood.
 pub data Hint { join: Join, cuts: List<Join> }
 
-pub fn Hints.new(width: Size) -> Hints { Hints { given: [], solution: orders.original(width) } }
+pub fn Hints.new(width: Width) -> Hints { Hints { given: [], solution: orders.original(width) } }
 
 // Makes one join and ties it, or returns none if the strips need no more moving. Any of the
 // player's ties that this parts is cut.
@@ -35,6 +38,15 @@ pub fn Hints.give(edit self, edit puzzle: Puzzle, edit ties: List<Join>) -> Hint
 
   claim if result is some(Hint { join, .. }) { belong_together((old puzzle).stone, join) }
   claim identical(puzzle.stone, (old puzzle).stone) and puzzle.guesses == (old puzzle).guesses
+
+  // It reports just the ties that it cuts, and parts none of its solution's joins.
+  claim ties == (old ties).filter(tie => puzzle.order.are_joined(tie.left, tie.right))
+  claim if result is some(Hint { cuts, .. }) {
+    (every tie in old ties { ties.has(tie) != cuts.has(tie) })
+      and every cut in cuts { (old ties).has(cut) }
+  }
+
+  claim keeps_joins_of(@solution, (old puzzle).order, puzzle.order)
 
   if puzzle.is_arranged() { return none }
 
@@ -57,12 +69,20 @@ pub fn Hints.give(edit self, edit puzzle: Puzzle, edit ties: List<Join>) -> Hint
   join = closest.join_at(column)
   group = brought_along(puzzle.order, closest, ties, join)
   tied = joins_of(puzzle.order.strips).filter(each => ties.has(each))
+  prove every tie in ties { tied.has(tie) } by {
+    prove joins_of(puzzle.order.strips)[puzzle.order.column_of(tie.left)] == tie
+  }
+
   puzzle.move(group, :after, join.left)
-  @given.push(join)
+  proof group_moves_whole((old puzzle).order, puzzle.order, closest, group, join)
+  prove has_joins(puzzle.order, @given + [join])
+  prove not @given.has(join)
+  prove are_distinct(@given + [join]) and has_joins(closest, @given + [join])
+  proof joins_are_fewer_than_strips(closest, @given + [join])
   @solution = closest
-  cuts = tied.filter(tie => not puzzle.order.are_joined(tie.left, tie.right))
-  ties.retain(tie => not cuts.has(tie))
-  Hint { join, cuts }
+  @given.push(join)
+  ties.retain(tie => puzzle.order.are_joined(tie.left, tie.right))
+  Hint { join, cuts: tied.filter(tie => not ties.has(tie)) }
 }
 
 // Goes by the table alone if that keeps every earlier hint. Otherwise it starts from the last
@@ -202,19 +222,48 @@ fn choose_gap(table: Order, solution: [Strip], kinds: [Strip]) -> Size {
 // Returns the join's right strip, and all that's tied or correctly joined on its right. If that
 // would include the left strip, it stops at the first wrong tie.
 fn brought_along(table: Order, solution: Order, ties: [Join], join: Join) -> List<Strip> {
+  proved require solution.size() == table.size(), solution.are_joined(join.left, join.right)
+  claim never panics
+  claim is_run_from(table, solution, result, join.right)
+  claim are_distinct(result)
+    and every strip in result { strip < table.size() and strip != join.left }
+
+  prove solution.column_of(join.left) + 1 == solution.column_of(join.right)
   start = table.column_of(join.right)
   var end = end_of_run(table, solution, ties, start)
   if start < table.column_of(join.left) < end { end = end_of_run(table, solution, [], start) }
-  copy table.strips[start..end]
+  prove not (start <= table.column_of(join.left) < end)
+  group = copy table.strips[start..end]
+  prove every at, strip in group {
+    strip < table.size() and table.column_of(strip) == start + at
+  }
+
+  group
 }
 
 // Returns the first column after `start` whose strip is neither tied nor correctly joined to the
 // one on its left.
 fn end_of_run(table: Order, solution: Order, ties: [Join], start: Size) -> Size {
   require start < table.size()
+  proved require solution.size() == table.size()
   claim start < result <= table.size()
+  claim result == table.size()
+    or not solution.are_joined(table.strips[result - 1], table.strips[result])
+
+  // Correct joins alone never lead back to an earlier strip of the solution.
+  claim if ties.is_empty() {
+    every column in start..result {
+      solution.column_of(table.strips[column]) >= solution.column_of(table.strips[start])
+    }
+  }
 
   for column in start + 1..table.size() {
+    invariant if ties.is_empty() {
+      every done in start..column {
+        solution.column_of(table.strips[done]) >= solution.column_of(table.strips[start])
+      }
+    }
+
     link = table.join_at(column)
     if not ties.has(link) and not solution.are_joined(link.left, link.right) { return column }
   }
@@ -262,6 +311,78 @@ proof fn joins_make_a_run(table: Order, strips: [Strip], at: Size) {
   claim table.column_of(strips[at]) == table.column_of(strips[0]) + at
 
   if at > 0 { joins_make_a_run(table, strips, at - 1) }
+}
+
+// The group stands on the table from this strip on, and doesn't end in one of the solution's joins.
+spec fn is_run_from(table: Order, solution: Order, group: [Strip], first: Strip) -> Bool {
+  first < table.size() and group.size > 0 and {
+    start = table.column_of(first)
+    end = start + group.size
+    end <= table.size()
+      and group == table.strips[start..end]
+      and (end == table.size() or not solution.are_joined(table.strips[end - 1], table.strips[end]))
+  }
+}
+
+// Each of the solution's joins that was on the table still is.
+pub spec fn keeps_joins_of(solution: Order, was: Order, now: Order) -> Bool {
+  every column in 1..solution.size() {
+    (left, right) = (solution.strips[column - 1], solution.strips[column])
+    not was.are_joined(left, right) or now.are_joined(left, right)
+  }
+}
+
+// Moving such a group to its place makes the hint's join, and parts none of the solution's.
+proof fn group_moves_whole(was: Order, now: Order, solution: Order, group: [Strip], join: Join) {
+  require solution.size() == was.size(), solution.are_joined(join.left, join.right)
+  require not was.are_joined(join.left, join.right), is_run_from(was, solution, group, join.right)
+  require is_moved(was, now, group, :after, join.left)
+
+  claim now.are_joined(join.left, join.right) and keeps_joins_of(solution, was, now)
+
+  prove group[0] == join.right
+  prove now.column_of(join.right) == now.column_of(join.left) + 1
+  prove every column in 1..solution.size() {
+    if was.are_joined(solution.strips[column - 1], solution.strips[column]) {
+      now.are_joined(solution.strips[column - 1], solution.strips[column])
+    }
+  } by {
+    spec left = solution.strips[column - 1]
+    spec right = solution.strips[column]
+    spec at = was.column_of(right) - was.column_of(join.right)
+    prove solution.column_of(left) == column - 1 and solution.column_of(right) == column
+    prove solution.column_of(join.left) + 1 == solution.column_of(join.right)
+    prove was.column_of(left) + 1 == was.column_of(right)
+    prove left != join.left and right != join.right
+
+    // A join inside the group moves with it. Any other has neither of its strips in the group.
+    if 0 < at < group.size {
+      prove group[at - 1] == left and group[at] == right
+      orders.group_is_joined(was, now, group, :after, join.left, at)
+    } else {
+      orders.bystanders_stay_joined(was, now, group, :after, join.left, left, right)
+    }
+  }
+}
+
+proof fn joins_are_fewer_than_strips(order: Order, joins: [Join]) {
+  require order.size() > 0, are_distinct(joins)
+  require every join in joins { order.are_joined(join.left, join.right) }
+
+  claim joins.size < order.size()
+
+  prove every join in joins {
+    join.right < order.size()
+      and order.column_of(join.right) > 0
+      and order.strips[order.column_of(join.right) - 1] == join.left
+  }
+
+  pigeonhole_in_range(
+    joins,
+    join => if join.right < order.size() { order.column_of(join.right) } else { 0 },
+    1,
+    order.size(),
+  )
 }
 
 // The strips' kinds are all that a hint takes from the stone, and they only say which are twins.

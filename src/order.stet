@@ -59,6 +59,10 @@ pub fn Order.swap(edit self, a: Strip, b: Strip) {
 
 // Makes two runs trade places. They may differ in length, and can't overlap.
 pub fn Order.swap_runs(edit self, a: Run, b: Run) {
+  proved require @are_apart(a, b)
+  claim never panics
+  claim are_runs_swapped(old self, self, a, b)
+
   (left, right) = if a.start < b.start { (a, b) } else { (b, a) }
   @strips = @strips[..left.start]
     + @strips[right.start..right.end]
@@ -125,6 +129,10 @@ fn Order.move_one(edit self, strip: Strip, side: Side, anchor: Strip) {
   @strips.insert(if side is :before { column } else { column + 1 }, strip)
 }
 
+pub spec fn Order.are_apart(self, a: Run, b: Run) -> Bool {
+  a.start < a.end <= b.start < b.end <= @size() or b.start < b.end <= a.start < a.end <= @size()
+}
+
 // The two strips have traded places, and no other has moved.
 pub spec fn is_swapped(was: Order, now: Order, a: Strip, b: Strip) -> Bool {
   now.size() == was.size() and every column, strip in was.strips {
@@ -154,26 +162,53 @@ pub spec fn is_moved(was: Order, now: Order, group: [Strip], side: Side, anchor:
   stands_beside(now, group, side, anchor) and others_keep_order(was, now, group)
 }
 
-// Setting a group down after the anchor parts no two other strips.
+// Setting a group down beside the anchor parts no two other strips.
 pub proof fn bystanders_stay_joined(
   was: Order,
   now: Order,
   group: [Strip],
+  side: Side,
   anchor: Strip,
   left: Strip,
   right: Strip,
 ) {
-  require is_moved(was, now, group, :after, anchor), was.are_joined(left, right)
-  require left != anchor, not group.has(left), not group.has(right)
+  require is_moved(was, now, group, side, anchor), was.are_joined(left, right)
+  require anchor != if side is :after { left } else { right }
+  require not group.has(left), not group.has(right)
 
   claim now.are_joined(left, right)
 
-  // If one of the group came next, `left` would be the anchor or in the group too.
-  spec next = now.strips[now.column_of(left) + 1]
-  prove now.column_of(next) == now.column_of(left) + 1
-  if group.find(next) is some(at) {
-    prove at == 0 or now.distance(group[at - 1], :after, anchor) == at
+  // If one of the group came between them, one of them would be the anchor or in the group too.
+  if side is :after {
+    spec next = now.strips[now.column_of(left) + 1]
+    prove now.column_of(next) == now.column_of(left) + 1
+    if group.find(next) is some(at) {
+      prove at == 0 or now.distance(group[at - 1], :after, anchor) == at
+    }
+  } else {
+    spec previous = now.strips[now.column_of(right) - 1]
+    prove now.column_of(previous) == now.column_of(right) - 1
+    if group.find(previous) is some(at) {
+      prove at == group.size - 1
+        or now.distance(group[at + 1], :before, anchor) == group.size - at - 1
+    }
   }
+}
+
+// Nor does it part two that follow one another in the group.
+pub proof fn group_is_joined(
+  was: Order,
+  now: Order,
+  group: [Strip],
+  side: Side,
+  anchor: Strip,
+  at: Size,
+) {
+  require is_moved(was, now, group, side, anchor), 1 <= at < group.size
+
+  claim now.are_joined(group[at - 1], group[at])
+
+  prove now.column_of(group[at]) == now.column_of(group[at - 1]) + 1
 }
 
 spec fn stands_beside(order: Order, group: [Strip], side: Side, anchor: Strip) -> Bool {

@@ -1,13 +1,12 @@
 // Draws the table. It works from the marks that the player can see, and never from the sentence.
 import ./layout { Direction, Layout }
 import ./order { Join, Order }
+import ./pieces { Ties }
 import ./puzzle { Mark, Puzzle, reads_only_what_shows }
 import ./sentence { Letter }
 import ./stone { Strip }
 
 pub type Style = unicode | ascii
-
-pub data Ties { by_player: List<Join> = [], by_hint: List<Join> = [] }
 
 // Strips are numbered by where they were dealt, from 1, and keep their numbers as they move.
 pub fn number(dealt: Order, strip: Size) -> Int {
@@ -70,10 +69,13 @@ fn edge(first: Str, span: Str, between: Str, last: Str, width: Size) -> Text {
 
 // Writes a piece as its numbers with the ties between them, as in 1=9+4.
 pub fn label(piece: [Strip], dealt: Order, ties: Ties) -> Text {
+  proved require every strip in piece { strip < dealt.size() }
+  claim never panics
+
   var text = ""
   for at, strip in piece {
     if at > 0 {
-      text.add(ties.sign(Join { left: piece[at - 1], right: strip }))
+      text.add(sign(ties, Join { left: piece[at - 1], right: strip }))
     }
 
     text.add("{number(dealt, strip)}")
@@ -85,15 +87,15 @@ pub fn label(piece: [Strip], dealt: Order, ties: Ties) -> Text {
 fn heading(order: Order, dealt: Order, ties: Ties) -> Text {
   var text = ""
   for column, strip in order.strips {
-    text.add(if column > 0 { ties.sign(order.join_at(column)) } else { " " })
+    text.add(if column > 0 { sign(ties, order.join_at(column)) } else { " " })
     text.add("{number(dealt, strip)}".pad_start(2) + " ")
   }
 
   text.trim_end()
 }
 
-fn Ties.sign(self, join: Join) -> Str {
-  if @by_hint.has(join) { "=" } else if @by_player.has(join) { "+" } else { " " }
+fn sign(ties: Ties, join: Join) -> Str {
+  if ties.by_hint.has(join) { "=" } else if ties.by_player.has(join) { "+" } else { " " }
 }
 
 // Each cell is three characters wide.

@@ -1,12 +1,12 @@
 import ./samples { order_of }
 
-// The table is 3+0+4 1 5+2.
+// The table is 3+0=4 1 5+2.
 fn sample() -> Pieces {
-  ties: List<Join> = [
-    Join { left: 0, right: 4 },
-    Join { left: 5, right: 2 },
-    Join { left: 3, right: 0 },
-  ]
+  ties = Ties {
+    by_player: [Join { left: 5, right: 2 }, Join { left: 3, right: 0 }],
+    by_hint: [Join { left: 0, right: 4 }],
+  }
+
   Pieces { table: order_of([3, 0, 4, 1, 5, 2]), ties }
 }
 

@@ -2,7 +2,7 @@
 part proofs/puzzle
 
 import ./layout as layouts { Layout }
-import ./order as orders { Order, Run, Side, are_distinct, is_moved, is_swapped }
+import ./order as orders { Order, Run, Side, are_distinct, are_runs_swapped, is_moved, is_swapped }
 import ./sentence { Letter }
 import ./stone { Stone, Strip }
 
@@ -43,7 +43,12 @@ pub fn Puzzle.swap(edit self, a: Strip, b: Strip) {
   @order.swap(a, b)
 }
 
-pub fn Puzzle.swap_runs(edit self, a: Run, b: Run) { @order.swap_runs(a, b) }
+pub fn Puzzle.swap_runs(edit self, a: Run, b: Run) {
+  proved require @order.are_apart(a, b)
+  claim are_runs_swapped(old @order, @order, a, b)
+
+  @order.swap_runs(a, b)
+}
 
 pub fn Puzzle.move(edit self, group: [Strip], side: Side, anchor: Strip) {
   require anchor < @stone.width()

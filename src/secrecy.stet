@@ -27,6 +27,10 @@ pub proof fn moves_and_guesses_keep_the_secret(a: Game, b: Game, action: Action)
       and b.played(action) returns second {
     first.reply == second.reply and differ_only_in_secret(first.game, second.game)
   }
+
+  unfold Game.act
+  unfold Game.join
+  unfold Game.tie
 }
 
 // A hint has to know which strips are twins, and whether any has to move. It goes by nothing else
@@ -45,6 +49,8 @@ pub proof fn hints_keep_the_secret(a: Game, b: Game) {
     first.reply == second.reply and differ_only_in_secret(first.game, second.game)
   }
 
+  unfold Game.act
+  unfold Hints.give
   hint.kinds_go_by_twins(a.puzzle.stone, b.puzzle.stone)
 }
 

@@ -102,3 +102,9 @@ pub spec fn Stone.has_same_twins_as(self, other: Stone) -> Bool {
     every b in 0..@width() { @are_twins(a, b) == other.are_twins(a, b) }
   }
 }
+
+pub spec fn Stone.has_no_twins(self) -> Bool {
+  every a in 0..@width() {
+    every b in 0..@width() { a == b or not @are_twins(a, b) }
+  }
+}
