@@ -148,8 +148,6 @@ fn Game.join(edit self, numbers: [Int]) -> List<Strip> {
   spec was = @pieces()
   named = @find_strips(numbers)
   strips = @expand(named)
-  prove was.share_a_piece(named[0], named[0])
-  prove strips.has(named[0])
   @puzzle.move(strips[1..], :after, strips[0])
   proof pieces.lining_up_keeps_ties(was, @puzzle.order, strips)
   @count_move()

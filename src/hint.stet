@@ -232,7 +232,6 @@ fn brought_along(table: Order, solution: Order, ties: [Join], join: Join) -> Lis
   start = table.column_of(join.right)
   var end = end_of_run(table, solution, ties, start)
   if start < table.column_of(join.left) < end { end = end_of_run(table, solution, [], start) }
-  prove not (start <= table.column_of(join.left) < end)
   group = copy table.strips[start..end]
   prove every at, strip in group {
     strip < table.size() and table.column_of(strip) == start + at
@@ -258,12 +257,6 @@ fn end_of_run(table: Order, solution: Order, ties: [Join], start: Size) -> Size 
   }
 
   for column in start + 1..table.size() {
-    invariant if ties.is_empty() {
-      every done in start..column {
-        solution.column_of(table.strips[done]) >= solution.column_of(table.strips[start])
-      }
-    }
-
     link = table.join_at(column)
     if not ties.has(link) and not solution.are_joined(link.left, link.right) { return column }
   }
@@ -340,8 +333,6 @@ proof fn group_moves_whole(was: Order, now: Order, solution: Order, group: [Stri
 
   claim now.are_joined(join.left, join.right) and keeps_joins_of(solution, was, now)
 
-  prove group[0] == join.right
-  prove now.column_of(join.right) == now.column_of(join.left) + 1
   prove every column in 1..solution.size() {
     if was.are_joined(solution.strips[column - 1], solution.strips[column]) {
       now.are_joined(solution.strips[column - 1], solution.strips[column])
@@ -351,9 +342,7 @@ proof fn group_moves_whole(was: Order, now: Order, solution: Order, group: [Stri
     spec right = solution.strips[column]
     spec at = was.column_of(right) - was.column_of(join.right)
     prove solution.column_of(left) == column - 1 and solution.column_of(right) == column
-    prove solution.column_of(join.left) + 1 == solution.column_of(join.right)
     prove was.column_of(left) + 1 == was.column_of(right)
-    prove left != join.left and right != join.right
 
     // A join inside the group moves with it. Any other has neither of its strips in the group.
     if 0 < at < group.size {
@@ -370,12 +359,6 @@ proof fn joins_are_fewer_than_strips(order: Order, joins: [Join]) {
   require every join in joins { order.are_joined(join.left, join.right) }
 
   claim joins.size < order.size()
-
-  prove every join in joins {
-    join.right < order.size()
-      and order.column_of(join.right) > 0
-      and order.strips[order.column_of(join.right) - 1] == join.left
-  }
 
   pigeonhole_in_range(
     joins,

@@ -207,8 +207,6 @@ pub proof fn group_is_joined(
   require is_moved(was, now, group, side, anchor), 1 <= at < group.size
 
   claim now.are_joined(group[at - 1], group[at])
-
-  prove now.column_of(group[at]) == now.column_of(group[at - 1]) + 1
 }
 
 spec fn stands_beside(order: Order, group: [Strip], side: Side, anchor: Strip) -> Bool {

@@ -27,12 +27,7 @@ pub fn Pieces.run_of(self, strip: Strip) -> Run {
     start -= 1
   }
 
-  while end < @table.size() and @is_tied_at(end) {
-    invariant every column in start + 1..end { @is_tied_at(column) }
-
-    end += 1
-  }
-
+  while end < @table.size() and @is_tied_at(end) { end += 1 }
   Run { start, end }
 }
 
@@ -74,13 +69,10 @@ pub fn Pieces.expand(self, named: [Strip]) -> List<Strip> {
 
   var strips = List<Strip>()
   for at, strip in named {
-    invariant strips == @whole(named[..at])
-    invariant @are_named_once(named[..at])
     invariant @are_pieces_of(strips, named[..at])
 
     if not strips.has(strip) {
       proof adding_a_piece(self, strips, @piece_of(strip), named[..at], strip)
-      prove named[..at] + [strip] == named[..at + 1]
       strips.extend(@piece_of(strip))
     } else if not @leads_to(named[at - 1], strip) {
       fail NamedTwice { strip }

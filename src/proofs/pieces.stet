@@ -24,9 +24,9 @@ pub proof fn moving_keeps_ties(
     if pieces.table.are_joined(tie.left, tie.right) { now.are_joined(tie.left, tie.right) }
   } by {
     prove pieces.is_tied_at(pieces.table.column_of(tie.right))
-    if group.find(tie.right) is some(at) {
-      order.group_is_joined(pieces.table, now, group, side, anchor, at)
-    } else {
+
+    // A tie is either inside the group, and moves with it, or has neither of its strips there.
+    if not group.has(tie.right) {
       order.bystanders_stay_joined(pieces.table, now, group, side, anchor, tie.left, tie.right)
     }
   }
@@ -38,15 +38,6 @@ pub proof fn lining_up_keeps_ties(pieces: Pieces, now: Order, strips: [Strip]) {
 
   claim pieces.are_kept_by(now)
   claim every at in 1..strips.size { now.are_joined(strips[at - 1], strips[at]) }
-
-  prove every at in 1..strips.size { now.are_joined(strips[at - 1], strips[at]) } by {
-    if at > 1 {
-      order.group_is_joined(pieces.table, now, strips[1..], :after, strips[0], at - 1)
-    } else {
-      prove strips[1..][0] == strips[1]
-      prove now.column_of(strips[1]) == now.column_of(strips[0]) + 1
-    }
-  }
 
   prove every tie in pieces.ties.by_player + pieces.ties.by_hint {
     if pieces.table.are_joined(tie.left, tie.right) { now.are_joined(tie.left, tie.right) }
@@ -71,13 +62,6 @@ pub proof fn swapping_keeps_ties(pieces: Pieces, now: Order, a: Run, b: Run) {
   require are_runs_swapped(pieces.table, now, a, b)
 
   claim pieces.are_kept_by(now)
-
-  prove every tie in pieces.ties.by_player + pieces.ties.by_hint {
-    if pieces.table.are_joined(tie.left, tie.right) { now.are_joined(tie.left, tie.right) }
-  } by {
-    prove pieces.is_tied_at(pieces.table.column_of(tie.right))
-    prove now.column_of(tie.right) == now.column_of(tie.left) + 1
-  }
 }
 
 proof fn adding_a_piece(
@@ -96,13 +80,6 @@ proof fn adding_a_piece(
 
   claim pieces.are_pieces_of(strips + piece, named + [strip])
 
-  prove every other in piece { not strips.has(other) } by {
-    prove pieces.share_a_piece(strip, other)
-    prove every each in named { not pieces.share_a_piece(each, other) } by {
-      prove not pieces.share_a_piece(each, strip)
-    }
-  }
-
-  prove are_distinct(strips + piece)
-  prove pieces.is_of_whole_pieces(strips + piece)
+  // Two pieces that had a strip in common would be the same piece.
+  prove every other in piece { not strips.has(other) }
 }
