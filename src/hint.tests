@@ -156,6 +156,44 @@ test "with no twins, a hint cuts only wrong ties and undoes no right join, howev
   }
 }
 
+// Follows the rules for a hint word by word, on a stone with no twins. It returns the new order and
+// the cuts.
+fn modeled_hint(strips: [Strip], ties: [Join], join: Join) -> (List<Strip>, List<Join>) {
+  links = joins_of(strips)
+  var cuts = ties.filter(tie => tie.right == join.right or tie.left == join.left)
+  var moved: List<Strip> = [join.right]
+  for link in links {
+    if moved.last() == link.left and (ties.has(link) or link.right == link.left + 1) {
+      moved.push(link.right)
+    }
+  }
+
+  if moved.has(join.left) {
+    wrong = joins_of(moved).find_where(link => link.right != link.left + 1)
+      else panic("right joins never lead back")
+    cuts.push(joins_of(moved)[wrong])
+    moved.truncate(wrong + 1)
+  }
+
+  rest = strips.filter(strip => not moved.has(strip))
+  gap = 1 + (rest.find(join.left) else panic("the partner stays"))
+  (rest[..gap] + moved + rest[gap..], links.filter(link => cuts.has(link)))
+}
+
+test "a hint picks the same join however the strips are tied, and moves and cuts as the rules say" {
+  for strips in all_orders(5).filter(strips => not strips.is_sorted()) {
+    before = puzzle_of("as the ox plows", strips)
+    var untied = copy before
+    join = first_hint(edit untied) else panic("the strips are out of order")
+    for tied in all_ties(before.order) {
+      var after = copy before, ties = copy tied, hints = Hints(5)
+      (order, cuts) = modeled_hint(strips, tied, join)
+      expect hints.give(edit after, edit ties) == Hint { join, cuts }
+        and after.order.strips == order
+    }
+  }
+}
+
 test "hints alone finish a small stone with twins, however it's tied" {
   set_time_limit(120s)
   text = each("abab", "aaba", "abaca", "ababa", "aabba")

@@ -38,6 +38,10 @@ done
 {
   echo friend
   head -c 1000000 /dev/zero | tr '\0' a
-  printf 'the ox plows on\nhint\nreveal\n'
+  printf 'the ox plows on\ntie 1 2 3\nswap 2 9\nhint\nuntie all\nreveal\n'
 } | "$PROGRAM" --strips 19 > out
 expect_text 'It said:'
+
+# Nor has a command. This one ties the same strips a million times over.
+{ printf 'tie '; yes '1 2' | head -n 1000000 | tr '\n' ' '; } | "$PROGRAM" > out
+expect_text 'You named strip 1 twice.'
