@@ -27,14 +27,19 @@ stone at the end of the last one.
 | Type | To |
 |-|-|
 | `3 7 2` | join strips: 7 and 2 line up to the right of 3. List them all to set the whole order |
+| `tie 3 7 2` | join strips and tie them, so that they move as one piece. `+` marks each tie |
+| `untie 3 7` | cut the `+` between two strips. `untie 3` cuts every `+` in a piece, and `untie all` every one |
 | `move 3 7 before 2` | put one or more strips `before` or `after` another |
 | `swap 3 7` | make two strips trade places |
 | `fill 5 e` | guess the worn letter on strip 5. `fill 5 ?` erases the guess |
-| `hint` | have two strips joined for you. `=` marks them while they stay together |
+| `hint` | have two strips joined and tied for good, which `=` marks. It tells you if it cuts a `+` |
 | `reveal` | give up, and see the sentence |
 | `new` | start on another of the program's own sentences |
 | `friend` | let a friend type a sentence, which the terminal doesn't show |
 | `show`, `help`, `quit` | draw the strips again, list the commands, or leave |
+
+In a join, `tie`, `move` or `swap`, a strip's number stands for its whole piece. Ties aren't judged,
+and you don't need them to win.
 
 `--strips N` cuts each stone into 2 to 19 strips, and more is harder. `--seed N` repeats a series
 of puzzles. `--ascii` draws every mirrored letter like `<R`, for a font that lacks them.
@@ -58,22 +63,31 @@ of puzzles. `--ascii` draws every mirrored letter like `<R`, for a font that lac
   all one letter.
 
 **Playing**
-- While a game is on, a hint or a reveal is always accepted. A swap, a move or a guess is accepted
-  exactly when it names strips that exist, each once, and a guess's strip is worn. Once the game is
-  over, all five are refused. A refusal leaves the game as it was.
-- A swap trades just the two strips named. A move puts its strips beside the other one, in the order
-  listed, and the rest keep their order. A guess changes only the guess on its strip. A reveal shows
-  the unbroken stone.
-- Nothing changes the stone or a strip's number. Moves, swaps and hints leave your guesses alone.
+- While a game is on, a hint or a reveal is always accepted. A join, a tie, a swap or a move is
+  accepted exactly when it names strips that exist, each once, and no piece twice, though a list may
+  name several strips of a piece in a row, from left to right. A guess is accepted exactly when its
+  strip is worn, and an untie when it names a `+`. Once the game is over, all are refused. A refusal
+  leaves the game as it was.
+- A swap trades just the two pieces named. A join, a tie or a move puts its pieces beside the other
+  one, in the order listed, and the rest keep their order. A guess changes only the guess on its
+  strip. A reveal shows the unbroken stone, with no ties.
+- A tie ties just the strips that it lines up. An untie cuts just the `+` signs that it names, and
+  moves nothing.
+- Tied strips always stand side by side, in their order. Short of a reveal, a `=` is never cut, and a
+  `+` is cut only by an untie, or by a hint that parts its strips.
+- Nothing changes the stone or a strip's number. Only a guess or a reveal changes your guesses.
 - A hint makes a join unless every unworn letter of the reading is already right. Its two strips
-  were neighbors in the stone, or are identical to two that were. They're joined after the hint,
-  and weren't before, though strips identical to them may have been.
-- No hint parts two strips that have `=` between them.
-- Carrying out any of the five can't crash, short of running out of memory or making 2^56 moves.
+  were neighbors in the stone, or are identical to two that were. They're tied after the hint, and
+  weren't joined before, though strips identical to them may have been.
+- However the strips are tied, hints alone make every unworn letter right, and it takes fewer hints
+  than there are strips.
+- On a stone with no identical strips, a hint undoes no right join and cuts no right tie.
+- Carrying out any of these can't crash, short of running out of memory or making 2^56 moves.
 
 **What's hidden** (src/secrecy.stet)
 - The screen has the sentence after a win or a reveal. Until then, neither the screen nor the reply
-  to a swap, a move or a guess depends on the worn letters, or on how the sentence was written.
+  to a join, a tie, an untie, a swap, a move or a guess depends on the worn letters, or on how the
+  sentence was written.
 - A hint depends on them in only two ways: which strips are identical, and whether the order is
   already right. Where strips are nearly alike, that can let you work out a worn letter (NOTES.md).
 - These rules start after the deal, which can give a worn letter away too: if a worn strip matches
@@ -84,13 +98,15 @@ handed over to be printed. Apart from the one about crashes, they cover the call
 none says that a call ends.
 
 ## What's only tested
-- Hints alone put the strips in order, and are withheld only when guesses alone can win. They
-  prefer a pair that you haven't made with identical strips either, and on a stone with no
-  identical strips they undo no correct join. A hint's message names the strips that it joined.
+- Hints are withheld only when guesses alone can win. They prefer a pair that you haven't made with
+  identical strips either. A hint brings along and cuts just what NOTES.md says, and its message
+  names the strips that it joined and each tie that it cut.
+- After any ties and hints you can still win by hand, and a wrong tie gets the same words as a right
+  one.
 - An ordinary stone loses its full share of letters, and every wrong order gets dealt. A stone whose
   top line is all one letter is dealt in a wrong order too, if it has one.
-- The picture shows the strips, their numbers, each `=` and the reading as they are, and mirrors the
-  right letters.
+- The picture shows the strips, their numbers, each `+` and `=` and the reading as they are, and
+  mirrors the right letters.
 - Reading commands and friends' sentences, up to a million letters.
 - The loop that reads and prints: a line that isn't a command changes nothing, a friend's typing
   isn't echoed, and nothing else that's printed gives away a secret, apart from the one character
