@@ -116,8 +116,8 @@ test "nor does a hint, from any order of a small stone" {
   }
 }
 
-// Both stones look like this, and only in the first are the outer strips twins. NOTES.md asks
-// whether a hint may tell that.
+// Both stones look like this, and only in the first are the outer strips twins. NOTES.md says
+// that a hint may tell that.
 //   ? B A
 //   C D ?
 test "a hint does go by whether two worn strips are twins" {
@@ -128,7 +128,7 @@ test "a hint does go by whether two worn strips are twins" {
   expect strangers.played(:hint).reply == "Hint: strip 2 joins on to the right of strip 3."
 }
 
-// The same question arises here, where only the first stone reads right with its gap out of place.
+// The same goes here, where only the first stone reads right with its gap out of place.
 //   A ?
 //   A A
 //   . A
