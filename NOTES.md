@@ -1,9 +1,11 @@
 # Notes
 
 ## Open questions about the spec
-- **Is a list that names only one piece a move?** With `1+9` on the table, `1 9` and `tie 1 9` count
-  as that piece once, so there's nothing to join it to. Here they're accepted, change nothing and
-  count as a move, as joining two strips that already stand together does. They could be refused.
+- **What should `undo` do after a hint?** After `swap 2 3` and a hint that makes `1=9`, putting the
+  strips back as they stood would part 1 and 9, against rule 8. So that `undo` is refused, with a
+  message that says why, and the steps before it stay out of reach too. If the earlier order has
+  every `=` pair side by side, `undo` works as usual. It could instead take the step back and then
+  make the hint's join again, or a hint could always leave nothing to undo.
 
 ## Rules that must always hold
 1. The strips hold every letter of the sentence exactly once, however I move them.
@@ -16,10 +18,13 @@
    worn letter from a hint or from the wear.
 7. A mistyped command changes nothing.
 8. While the game is on, tied strips stay side by side in their order, whatever I type, until I
-   untie them or a hint says that it cut the tie. A `=` is never cut.
+   untie them, undo their `tie`, or a hint says that it cut the tie. A `=` is never cut.
 9. However I've tied the strips, I can still win, and hints alone put them in order.
 10. Tying and untying give nothing away: short of a win, a wrong tie gets the same answer as a right
     one.
+11. A join, `tie`, `untie`, `move` or `swap` that's accepted and doesn't win, followed at once by
+    `undo`, leaves the picture and the count of moves exactly as they were.
+12. `undo` never changes a guess, and a refused `undo` changes nothing.
 
 ## Other rules
 - The first line runs left or right at random. The reading always follows the true directions, and
@@ -38,6 +43,8 @@
 - In a join, `tie`, `move` or `swap`, a strip's number stands for its whole piece. In a list,
   several strips of one piece may follow one another from left to right, even with some left out,
   and count as that piece once. The strip after `before` or `after` isn't part of the list.
+- A list that names only one piece, as `1 9` or `tie 1 9` does with `1+9` on the table, is accepted,
+  changes nothing and counts as a move.
 - Any other command that names a piece twice is refused, and the message shows the piece. An unknown
   or repeated strip is reported ahead of that.
 - `untie` moves nothing, and is refused if it has no `+` to cut. `untie 3` cuts every `+` in the
@@ -56,13 +63,20 @@
 - With twins, a hint judges joins and ties by one solution, which has every `=` and places the
   longest runs first. So it may undo a right join or cut a right `+`. Given ABRACADABRA as BRA, ACA,
   AB, DA and R, it can split AB to make ABRA, though all five fit as they are.
-- A swap, a move, a join or a `tie` counts as one move. Guesses, hints and `untie` don't count.
+- A swap, a move, a join or a `tie` counts as one move. Guesses, hints, `untie` and `undo` don't
+  count, and nor does a move that's taken back.
+- Each accepted join, `tie`, `untie`, `move` or `swap` is a step, even if it changed nothing. `undo`
+  puts the strips and the `+` ties back as they stood before the latest step that's left, and can
+  win. It takes no number, and there's no redo. A new stone has no steps.
+- A hint isn't a step, and stays counted. An `undo` that goes back past one keeps its `=`, even on a
+  pair that had a `+` then, and brings back any other `+` of that time that the hint cut.
 - A won or revealed stone can't be changed. `new` and `friend` drop the current one without asking.
 - The program uses all of its own sentences before it repeats any.
 - A letter is A to Z. Accents are dropped, and a sentence with digits, another alphabet, Æ, Ø or Ł
   is refused. Symbols are dropped like punctuation, so "Salt & pepper" is SALTPEPPER.
 - A symbol that's made of letters, such as ⓗ or ™, is carved as those letters, or else refused.
-- A friend whose sentence is refused is asked again. An empty line goes back to the current stone.
+- A friend whose sentence is refused is asked again. An empty line goes back to the current stone,
+  with its steps.
 - Ctrl-C, Ctrl-D and Ctrl-Z at the friend's prompt all leave the program, with 0.
 - An empty command draws the strips again. Commands ignore case and commas. `q` and `exit` mean
   `quit`, `?` means `help`, and a list of strips may begin with `join`.
