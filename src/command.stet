@@ -9,6 +9,7 @@ pub type Action =
   | untie(Scope)
   | swap(Int, Int)
   | move(List<Int>, Side, Int)
+  | undo
   | fill(Int, Letter?)
   | hint
   | reveal
@@ -35,6 +36,7 @@ pub const help = """
   untie 3            cut every + in a strip's piece (untie all cuts them all)
   move 3 7 before 2  put one or more strips before, or after, another
   swap 3 7           make two strips trade places
+  undo               take back your last join, tie, untie, move or swap
   fill 3 e           restore the worn letter on strip 3 (fill 3 ? erases it)
   hint               join and tie (=) two strips that belong together
   show               draw the strips again
@@ -60,6 +62,7 @@ pub fn parse(line: [u8]) -> Command {
 
 fn parse_action(words: [Str]) -> Action {
   match words {
+    ["undo"] => :undo
     ["hint"] => :hint
     ["reveal"] => :reveal
     ["tie", ..] => parse_tie(words[1..]) else fail Mistake.bad_tie

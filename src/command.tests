@@ -1,6 +1,7 @@
 expect parse("") == :show
 expect parse("  QUIT ") == :quit
 expect parse("hint") == :act(:hint)
+expect parse("Undo") == :act(:undo)
 expect parse("swap 3 12") == :act(:swap(3, 12))
 expect parse("3, 7, 2") == :act(:join(3, [7, 2]))
 expect parse("join 3 7") == :act(:join(3, [7]))
@@ -13,7 +14,7 @@ expect parse("Move 3 After 2") == :act(:move([3], :after, 2))
 expect parse("fill 3 e") == :act(:fill(3, 'E'))
 expect parse("fill 3 ?") == :act(:fill(3, none))
 
-expect parse(each("dance", "hint 3", "quit now")) fails :unknown
+expect parse(each("dance", "hint 3", "undo 2", "quit now")) fails :unknown
 expect parse([0xff]) fails :unknown
 expect parse(each("3", "3 e", "join", "join 3")) fails :bad_join
 expect parse(each("tie", "tie 3", "tie 3 e", "tie all")) fails :bad_tie

@@ -9,6 +9,9 @@ import ./pieces { NamedTwice, Pieces, Ties }
 import ./puzzle { Puzzle }
 import ./stone { Strip }
 
+// All that an undo puts back. Guesses and hints are left as they are.
+data Snapshot { order: Order, ties: List<Join>, move_count: Size }
+
 pub type Game {
   puzzle: Puzzle,
   dealt: Order,
@@ -16,12 +19,17 @@ pub type Game {
   // The player's own ties, which show as +. A hint's are in `hints`, and show as =.
   ties: List<Join> = [],
   move_count: Size = 0,
+  // How things stood before each step that hasn't been taken back, with the latest last.
+  past: List<Snapshot> = [],
   is_revealed: Bool = false,
 }
   claim @dealt.size() == @puzzle.stone.width() and @hints.are_for(@puzzle.stone)
   // Tied strips stand side by side, in their order.
   claim has_joins(@puzzle.order, @hints.given) and has_joins(@puzzle.order, @ties)
   claim every tie in @ties { not @hints.given.has(tie) }
+  claim every earlier in @past {
+    earlier.order.size() == @dealt.size() and has_joins(earlier.order, earlier.ties)
+  }
   // The stone never changes, and nor does a strip's number.
   claim every method {
     identical(@puzzle.stone, old @puzzle.stone) and identical(@dealt, old @dealt)
@@ -33,6 +41,8 @@ pub type Refusal =
   | named_twice(Int)
   | piece_named_twice(Text)
   | nothing_to_cut
+  | nothing_to_undo
+  | would_part_hint
   | not_worn(Int)
 
 pub fn Refusal.message(self) -> Text {
@@ -42,6 +52,8 @@ pub fn Refusal.message(self) -> Text {
     :named_twice(number) => "You named strip {number} twice."
     :piece_named_twice(label) => "The piece {label} is tied, and moves only as a whole."
     :nothing_to_cut => "There's no + there to cut."
+    :nothing_to_undo => "There's nothing to undo."
+    :would_part_hint => "You can't undo any further, since that would part strips that a hint tied."
     :not_worn(number) => "Strip {number} has no worn letter."
   }
 }
@@ -86,7 +98,7 @@ pub fn Game.act(edit self, action: Action) -> Text? {
   claim if succeeds { @is_revealed == (action is :reveal) }
   claim if action is not (:fill(_, _) | :reveal) { @puzzle.guesses == old @puzzle.guesses }
   claim if action is not (:hint | :reveal) { @hints == old @hints }
-  claim if action is not (:tie(_, _) | :untie(_) | :hint | :reveal) { @ties == old @ties }
+  claim if action is not (:tie(_, _) | :untie(_) | :undo | :hint | :reveal) { @ties == old @ties }
 
   // With no twins, a hint undoes no right join, and so cuts only wrong ties.
   claim if action is :hint and @puzzle.stone.has_no_twins() {
@@ -97,18 +109,20 @@ pub fn Game.act(edit self, action: Action) -> Text? {
     }
   }
 
-  claim if succeeds {
+  claim if succeeds and action is not :undo {
     @move_count
       == old @move_count + Int(action is :join(_, _) | :tie(_, _) | :swap(_, _) | :move(_, _, _))
   }
 
   if @is_over() { fail Refusal.over }
+  before = Snapshot { order: @puzzle.order, ties: @ties, move_count: @move_count }
   match action {
     :join(first, rest) => _ = @join([first] + rest)
     :tie(first, rest) => @tie([first] + rest)
     :untie(scope) => @untie(scope)
     :swap(a, b) => @swap(a, b)
     :move(group, side, anchor) => @move(group, side, anchor)
+    :undo => @undo()
     :fill(number, guess) => {
       strip = @find_strip(number)
       if @puzzle.stone.worn_lines[strip] is none { fail Refusal.not_worn(number) }
@@ -121,6 +135,10 @@ pub fn Game.act(edit self, action: Action) -> Text? {
       @ties.clear()
       @is_revealed = true
     }
+  }
+
+  if action is :join(_, _) | :tie(_, _) | :untie(_) | :swap(_, _) | :move(_, _, _) {
+    @past.push(before)
   }
 
   none
@@ -218,6 +236,16 @@ fn Game.untie(edit self, scope: Scope) {
   @ties = kept
 }
 
+// A hint may have come since the step, and its = is never cut.
+fn Game.undo(edit self) {
+  earlier = @past.last() else fail Refusal.nothing_to_undo
+  if not has_joins(earlier.order, @hints.given) { fail Refusal.would_part_hint }
+  @puzzle.arrange(earlier.order)
+  @ties = earlier.ties.filter(tie => not @hints.given.has(tie))
+  @move_count = earlier.move_count
+  _ = @past.pop()
+}
+
 fn Game.give_hint(edit self) -> Text {
   given = @hints.give(edit @puzzle, edit @ties)
     else return "No strips are left to join. Only a worn letter is missing or wrong."
@@ -301,6 +329,7 @@ spec fn Game.allows(self, action: Action) -> Bool {
     :move(group, _, anchor) => @is_list_of_pieces(group)
       and @has_strip(anchor)
       and every number in group { @are_different_pieces(number, anchor) }
+    :undo => @past.last() is some(earlier) and has_joins(earlier.order, @hints.given)
     :fill(number, _) =>
       @has_strip(number) and @puzzle.stone.worn_lines[@strip_numbered(number)] is not none
     :hint | :reveal => true
@@ -335,6 +364,10 @@ spec fn is_carried_out(action: Action, was: Game, now: Game) -> Bool {
       side,
       was.pieces().edge_of(was.strip_numbered(anchor), side),
     )
+    :undo => was.past.last() is some(earlier)
+      and identical(now.puzzle.order, earlier.order)
+      and now.ties == earlier.ties.filter(tie => not was.hints.given.has(tie))
+      and now.move_count == earlier.move_count
     :fill(number, guess) => identical(now.puzzle.order, was.puzzle.order)
       and now.puzzle.guesses == was.puzzle.guesses.with_item_at(was.strip_numbered(number), guess)
     :hint if was.puzzle.is_arranged() => identical(now, was)

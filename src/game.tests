@@ -141,6 +141,64 @@ test "untying is refused unless it names strips with a + to cut" {
   expect game.act(:untie(:piece(0))) fails :no_such_strip(0)
 }
 
+test "undo takes back a step, and only a move comes off the count" {
+  action = each(
+    Action.join(4, [1]),
+    :join(1, [3]),  // They're one piece already, so this changes nothing.
+    :tie(4, [2]),
+    :untie(:all),
+    :swap(1, 2),
+    :move([4], :before, 1),
+  )
+
+  var game = sample()
+  _ = game.act(:tie(1, [3]))
+  before = game.screen()
+  _ = game.act(action)
+  expect game.act(:undo) is none
+  expect game.screen() == before and game.move_count == 1
+  _ = game.act(:undo)
+  expect game.screen() == sample().screen() and game.move_count == 0
+  expect game.act(:undo) fails :nothing_to_undo
+}
+
+test "a guess, a hint and a refused action aren't steps" {
+  var game = sample()
+  for action in [Action.fill(4, 'U'), :hint] { _ = game.act(action) }
+  expect game.act(:swap(2, 4)) fails :piece_named_twice("2=4")
+  expect game.act(:undo) fails :nothing_to_undo
+}
+
+test "undo stops where it would part a hint's strips" {
+  var game = sample()
+  for action in [Action.swap(1, 3), :hint] { _ = game.act(action) }
+  hinted = game.screen()
+  for action in [Action.swap(1, 2), :undo] { _ = game.act(action) }
+  expect game.act(:undo) fails :would_part_hint
+  expect game.screen() == hinted and game.move_count == 1
+}
+
+test "undo goes back past a hint whose strips stood together, and keeps its =" {
+  var game = sample()
+  for action in [Action.tie(2, [4]), :untie(:all), :tie(2, [3]), :hint] { _ = game.act(action) }
+  expect game.heading() == "  1   2 = 4   3"
+
+  // The second undo would bring back the pair's +.
+  for _ in 0..2 {
+    _ = game.act(:undo)
+    expect game.heading() == "  1   2 = 4   3" and game.move_count == 1
+  }
+
+  expect game.act(:untie(:all)) fails :nothing_to_cut
+  expect game.act(:undo) fails :would_part_hint
+}
+
+test "a hint with nothing to join doesn't stand in undo's way" {
+  var game = sample()
+  for action in [Action.join(2, [4, 1, 3]), :hint, :undo] { _ = game.act(action) }
+  expect game.screen() == sample().screen()
+}
+
 test "giving up drops every tie" {
   var game = sample()
   for action in [Action.hint, :tie(1, [3]), :reveal] { _ = game.act(action) }
@@ -173,6 +231,7 @@ type Step =
   | untie(Number)
   | swap(Number, Number)
   | move(Number, Number, Side, Number)
+  | undo
   | fill(Number, Letter?)
   | hint
 
@@ -185,6 +244,7 @@ test "whatever is played, the sentence shows just when the reading is right" (st
       :untie(number) => :untie(:piece(number))
       :swap(a, b) => :swap(a, b)
       :move(a, b, side, anchor) => :move([a, b], side, anchor)
+      :undo => :undo
       :fill(number, guess) => :fill(number, guess)
       :hint => :hint
     }

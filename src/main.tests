@@ -346,6 +346,7 @@ test "the help lists the commands" with scenarios {
         untie 3            cut every + in a strip's piece (untie all cuts them all)
         move 3 7 before 2  put one or more strips before, or after, another
         swap 3 7           make two strips trade places
+        undo               take back your last join, tie, untie, move or swap
         fill 3 e           restore the worn letter on strip 3 (fill 3 ? erases it)
         hint               join and tie (=) two strips that belong together
         show               draw the strips again

@@ -111,7 +111,7 @@ fn modeled(pieces: [Piece], action: command.Action) -> List<Piece>? {
     :untie(:piece(number)) =>
       cut_before(pieces, pieces[place_of(pieces, number).0].map(slot => slot.number))
     :untie(:all) => cut_before(pieces, slots_of(pieces).map(slot => slot.number))
-    :fill(_, _) | :hint | :reveal => panic("the model only moves and ties")
+    :undo | :fill(_, _) | :hint | :reveal => panic("the model only moves and ties")
   }
 }
 

@@ -58,6 +58,13 @@ pub fn Puzzle.move(edit self, group: [Strip], side: Side, anchor: Strip) {
   @order.move(group, side, anchor)
 }
 
+pub fn Puzzle.arrange(edit self, take order: Order) {
+  require order.size() == @stone.width()
+  claim identical(@order, old order)
+
+  @order = order
+}
+
 // Writes a guess in the strip's worn place, or erases the guess that's there.
 pub fn Puzzle.fill(edit self, strip: Strip, guess: Letter?) {
   require strip < @stone.width(), @stone.worn_lines[strip] is not none

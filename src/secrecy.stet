@@ -60,6 +60,7 @@ spec fn differ_only_in_secret(a: Game, b: Game) -> Bool {
     and a.hints == b.hints
     and a.ties == b.ties
     and a.move_count == b.move_count
+    and identical(a.past, b.past)
     and a.is_revealed == b.is_revealed
 }
 

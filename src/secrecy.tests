@@ -69,6 +69,7 @@ type Turn =
   | untie(Number)
   | swap(Number, Number)
   | move(Number, Side, Number)
+  | undo
   | fill(Number, FewLetters)
   | hint
 
@@ -85,6 +86,7 @@ test "no reply to a guess, a move or a hint depends on a dealt stone's worn lett
     :untie(number) => :untie(:piece(number))
     :swap(a, b) => :swap(a, b)
     :move(number, side, anchor) => :move([number], side, anchor)
+    :undo => :undo
     :fill(number, guess) => :fill(number, guess)
     :hint => :hint
   })
