@@ -1,8 +1,10 @@
-// Plays random games beside a plain model of the rules for ties, which sees only the heading.
+// Plays random games beside a plain model of the rules for ties and undo, which sees only the
+// heading.
 import random { Rng }
 import ./command
 import ./deal
 import ./game { Game }
+import ./picture
 import ./sentence
 
 // A strip's number, and the sign on its left in the heading.
@@ -187,4 +189,72 @@ test "ties hold as the model says, and hints alone still finish" (width: Width, 
   }
 
   expect game.is_over() or game.act(:hint)?.starts_with("No strips are left") == true
+}
+
+// Returns an earlier table with each = that there is now, or none if it has such a pair apart.
+fn with_hints(earlier: [Piece], ties: [(Int, Char, Int)]) -> List<Slot>? {
+  var slots = slots_of(earlier)
+  for (left, sign, right) in ties {
+    if sign != '=' { continue }
+    at = try slots.find_where(slot => slot.number == right)
+    if at == 0 or slots[at - 1].number != left { return none }
+    slots[at].sign = '='
+  }
+
+  slots
+}
+
+data Taken { before: List<Piece>, is_move: Bool }
+
+fn expect_undo(edit game: Game, edit steps: List<Taken>) {
+  (table, ties) = (slots_of(pieces_on(game)), ties_on(game))
+  expected = if steps.last() is some(step) { with_hints(step.before, ties) } else { none }
+  is_accepted = (game.act(:undo) is none) catch _ { false }
+  expect is_accepted == (expected is not none)
+  expect slots_of(pieces_on(game)) == (expected else table)
+  if is_accepted { _ = steps.pop() }
+}
+
+test "undo goes back as the model says, and the win counts the moves that are left" (
+  width: Width,
+  seed: Int,
+) {
+  var rng = random.new(seed)
+  kinds = 2 + rng.below(5)
+  text = List.filled_by(width + rng.below(width), _ => "{Char(u8(65 + rng.below(kinds)))}").join("")
+  puzzle = deal.deal(sentence.parse(text), width, edit rng)
+  var game = Game(puzzle), steps = List<Taken>()
+
+  // With the right guesses in place, any step, hint or undo may win.
+  for strip in 0..width {
+    letter = puzzle.stone.worn_letter(strip) else continue
+    _ = game.act(:fill(picture.number(puzzle.order, strip), letter))
+  }
+
+  for _ in 0..40 {
+    if game.is_over() { break }
+    match rng.below(20) {
+      0 => expect_honest_hint(edit game)
+      1..=8 => expect_undo(edit game, edit steps)
+      else => {
+        (action, before) = (random_action(width, edit rng), pieces_on(game))
+        _ = game.act(action) catch _ { continue }
+        steps.push(Taken { before, is_move: action is not :untie(_) })
+      }
+    }
+  }
+
+  for _ in 1..width {
+    if not game.is_over() { expect_honest_hint(edit game) }
+  }
+
+  // Hints may leave two worn strips in each other's places, where they need other guesses.
+  for number in 1..=width {
+    _ = game.act(:fill(number, 'Z')) catch :over | :not_worn(_) { continue }
+    reading = game.show(:ascii).last()?.strip_prefix("Reading: ") else panic("the game is on")
+    _ = game.act(:fill(number, text[reading.find('z') else panic("a guess is read")]))
+  }
+
+  moves = steps.count(step => step.is_move).with_noun("move", "moves")
+  expect game.show(:ascii).any(line => line.starts_with("Restored, in {moves} with"))
 }

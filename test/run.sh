@@ -38,10 +38,18 @@ done
 {
   echo friend
   head -c 1000000 /dev/zero | tr '\0' a
-  printf 'the ox plows on\ntie 1 2 3\nswap 2 9\nhint\nuntie all\nreveal\n'
+  printf 'the ox plows on\ntie 1 2 3\nswap 2 9\nhint\nuntie all\nundo\nreveal\n'
 } | "$PROGRAM" --strips 19 > out
 expect_text 'It said:'
 
 # Nor has a command. This one ties the same strips a million times over.
 { printf 'tie '; yes '1 2' | head -n 1000000 | tr '\n' ' '; } | "$PROGRAM" > out
 expect_text 'You named strip 1 twice.'
+
+# Nor has undo. This goes back 20,000 steps, to the stone as it was dealt.
+{
+  seq 20000 | awk '{ print "swap 1", 2 + $1 % 18 }'
+  yes undo | head -n 20001
+} | "$PROGRAM" --strips 19 --seed 1 | tail -n 20 > out
+expect_text "There's nothing to undo."
+expect_text '  1   2   3   4   5   6   7   8   9  10  11  12  13  14  15  16  17  18  19'
