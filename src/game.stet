@@ -95,6 +95,7 @@ pub fn Game.act(edit self, action: Action) -> Text? {
   claim succeeds == (old self).allows(action)
   claim if fails { identical(self, old self) }
   claim if succeeds { is_carried_out(action, old self, self) }
+  claim if succeeds { is_remembered(action, old self, self) }
   claim if succeeds { @is_revealed == (action is :reveal) }
   claim if action is not (:fill(_, _) | :reveal) { @puzzle.guesses == old @puzzle.guesses }
   claim if action is not (:hint | :reveal) { @hints == old @hints }
@@ -142,6 +143,19 @@ pub fn Game.act(edit self, action: Action) -> Text? {
   }
 
   none
+}
+
+// After a step that doesn't win, an undo is accepted and leaves the whole game as it was. So the
+// next undo takes back the step before. Nothing calls this. It returns none if the step wins.
+pub fn undo_takes_back(take game: Game, step: Action) -> Game? {
+  proved require step is not (:undo | :fill(_, _) | :hint | :reveal)
+  claim succeeds == (old game).allows(step)
+  claim if succeeds and result is some(after) { identical(after, old game) }
+
+  _ = game.act(step)
+  if game.is_over() { return none }
+  _ = game.act(:undo)
+  game
 }
 
 // This would overflow after 2^56 moves, which is the only way that an action can panic.
@@ -377,6 +391,19 @@ spec fn is_carried_out(action: Action, was: Game, now: Game) -> Bool {
       and not was.puzzle.order.are_joined(join.left, join.right)
       and now.ties == was.ties.filter(tie => now.puzzle.order.are_joined(tie.left, tie.right))
     :reveal => now.puzzle.looks_unbroken() and now.hints.given.is_empty() and now.ties.is_empty()
+  }
+}
+
+// A step adds how things stood to the past, an undo takes the latest off, and the rest leave it.
+spec fn is_remembered(action: Action, was: Game, now: Game) -> Bool {
+  match action {
+    :fill(_, _) | :hint | :reveal => identical(now.past, was.past)
+    :undo => was.past.size > 0 and identical(now.past, was.past[..was.past.size - 1])
+    else => now.past.last() is some(earlier)
+      and identical(now.past[..now.past.size - 1], was.past)
+      and identical(earlier.order, was.puzzle.order)
+      and earlier.ties == was.ties
+      and earlier.move_count == was.move_count
   }
 }
 
