@@ -31,6 +31,7 @@ stone at the end of the last one.
 | `untie 3 7` | cut the `+` between two strips. `untie 3` cuts every `+` in a piece, and `untie all` every one |
 | `move 3 7 before 2` | put one or more strips `before` or `after` another |
 | `swap 3 7` | make two strips trade places |
+| `undo` | take back your last join, `tie`, `untie`, `move` or `swap`. Type it again for the one before |
 | `fill 5 e` | guess the worn letter on strip 5. `fill 5 ?` erases the guess |
 | `hint` | have two strips joined and tied for good, which `=` marks. It tells you if it cuts a `+` |
 | `reveal` | give up, and see the sentence |
@@ -40,6 +41,9 @@ stone at the end of the last one.
 
 In a join, `tie`, `move` or `swap`, a strip's number stands for its whole piece. Ties aren't judged,
 and you don't need them to win.
+
+`undo` leaves your guesses and hints as they are, and a move that it takes back isn't counted. It's
+refused if going back would part two strips that a hint tied.
 
 `--strips N` cuts each stone into 2 to 19 strips, and more is harder. `--seed N` repeats a series
 of puzzles. `--ascii` draws every mirrored letter like `<R`, for a font that lacks them.
@@ -73,8 +77,13 @@ of puzzles. `--ascii` draws every mirrored letter like `<R`, for a font that lac
   strip. A reveal shows the unbroken stone, with no ties.
 - A tie ties just the strips that it lines up. An untie cuts just the `+` signs that it names, and
   moves nothing.
+- Each accepted join, tie, untie, move or swap is a step, and nothing else is. While a game is on, an
+  undo is accepted exactly when a step is left, and every `=` pair stood side by side before the
+  latest one. It puts back the order, the `+` ties and the count of moves from before that step,
+  though a `+` that has since become `=` stays so.
+- A step that doesn't win, followed at once by an undo, leaves the whole game exactly as it was.
 - Tied strips always stand side by side, in their order. Short of a reveal, a `=` is never cut, and a
-  `+` is cut only by an untie, or by a hint that parts its strips.
+  `+` is cut only by an untie, by an undo, or by a hint that parts its strips.
 - Nothing changes the stone or a strip's number. Only a guess or a reveal changes your guesses.
 - A hint makes a join unless every unworn letter of the reading is already right. Its two strips
   were neighbors in the stone, or are identical to two that were. They're tied after the hint, and
@@ -86,8 +95,8 @@ of puzzles. `--ascii` draws every mirrored letter like `<R`, for a font that lac
 
 **What's hidden** (src/secrecy.stet)
 - The screen has the sentence after a win or a reveal. Until then, neither the screen nor the reply
-  to a join, a tie, an untie, a swap, a move or a guess depends on the worn letters, or on how the
-  sentence was written.
+  to a join, a tie, an untie, a swap, a move, an undo or a guess depends on the worn letters, or on
+  how the sentence was written.
 - A hint depends on them in only two ways: which strips are identical, and whether the order is
   already right. Where strips are nearly alike, that can let you work out a worn letter (NOTES.md).
 - These rules start after the deal, which can give a worn letter away too: if a worn strip matches
@@ -103,6 +112,8 @@ none says that a call ends.
   names the strips that it joined and each tie that it cut.
 - After any ties and hints you can still win by hand, and a wrong tie gets the same words as a right
   one.
+- A new stone has nothing to undo, and going back from the friend's prompt loses no step. A win shows
+  the count of moves that weren't taken back.
 - An ordinary stone loses its full share of letters, and every wrong order gets dealt. A stone whose
   top line is all one letter is dealt in a wrong order too, if it has one.
 - The picture shows the strips, their numbers, each `+` and `=` and the reading as they are, and
