@@ -59,39 +59,50 @@ of puzzles. `--ascii` draws every mirrored letter like `<R`, for a font that lac
 - The original order with the right guesses wins, and still does if identical strips trade places.
 
 **Dealing**
-- The stone carries the sentence that it was given, in as many strips as were asked for, or one for
-  each letter if that's fewer.
-- Only carved places wear, on at most one strip in three, rounded up. A letter that's all that tells
-  its strip from another never wears, so strips that look the same are identical.
+- The stone carries the sentence's letters, in as many strips as were asked for, or one for each
+  letter if that's fewer.
+- At most one strip in three, rounded up, loses a letter, and bare stone never wears. Nor does a
+  letter that's the only difference between two strips, so strips that look the same are identical.
 - No puzzle starts out won, or with a guess. Its strips are in a wrong order, unless its top line is
   all one letter.
 
 **Playing**
-- While a game is on, a hint or a reveal is always accepted. A join, a tie, a swap or a move is
-  accepted exactly when it names strips that exist, each once, and no piece twice, though a list may
-  name several strips of a piece in a row, from left to right. A guess is accepted exactly when its
-  strip is worn, and an untie when it names a `+`. Once the game is over, all are refused. A refusal
-  leaves the game as it was.
-- A swap trades just the two pieces named. A join, a tie or a move puts its pieces beside the other
-  one, in the order listed, and the rest keep their order. A guess changes only the guess on its
-  strip. A reveal shows the unbroken stone, with no ties.
+- Once the game is over, nothing can be moved, tied, untied, undone, guessed, hinted or revealed.
+  A refused command leaves the game as it was.
+- Until then, a hint or a reveal is always accepted. A guess is accepted exactly when its strip is
+  worn, and an untie exactly when it names a `+`.
+- A join, a tie, a swap or a move is accepted exactly when it names strips that exist, and no strip
+  or piece twice. In a list, strips of one piece that follow one another from left to right count
+  as that piece once.
+- A swap trades just the two pieces named. A join, a tie or a move lines its pieces up in the order
+  listed, and the rest keep their order.
 - A tie ties just the strips that it lines up. An untie cuts just the `+` signs that it names, and
   moves nothing.
-- Each accepted join, tie, untie, move or swap is a step, and nothing else is. While a game is on, an
-  undo is accepted exactly when a step is left, and every `=` pair stood side by side before the
-  latest one. It puts back the order, the `+` ties and the count of moves from before that step,
-  though a `+` that has since become `=` stays so.
-- A step that doesn't win, followed at once by an undo, leaves the whole game exactly as it was.
 - Tied strips always stand side by side, in their order. Short of a reveal, a `=` is never cut, and a
   `+` is cut only by an untie, by an undo, or by a hint that parts its strips.
-- Nothing changes the stone or a strip's number. Only a guess or a reveal changes your guesses.
-- A hint makes a join unless every unworn letter of the reading is already right. Its two strips
-  were neighbors in the stone, or are identical to two that were. They're tied after the hint, and
-  weren't joined before, though strips identical to them may have been.
+- Only a guess or a reveal changes your guesses, and a guess changes only the one on its strip.
+- A reveal restores the unbroken stone, with no ties.
+- Nothing changes what was carved, or a strip's number.
+- Carrying out any of these commands can't crash, short of running out of memory or making 2^56
+  moves.
+
+**Undo**
+- Each accepted join, tie, untie, move or swap is a step, and nothing else is.
+- An undo puts back the order, the `+` ties and the count of moves from before the latest step
+  that's left. A `+` that has since become `=` stays `=`.
+- While a game is on, an undo is refused exactly when no step is left, or going back would part two
+  strips that a hint tied.
+- A step that doesn't win, followed at once by an undo, leaves the whole game exactly as it was.
+
+**Hints**
+- A hint joins and ties two strips, unless every unworn letter of the reading is already right.
+- Those two were neighbors in the unbroken stone, or are identical to two that were. You hadn't
+  joined them, though you may have joined strips that are identical to them.
 - However the strips are tied, hints alone make every unworn letter right, and it takes fewer hints
   than there are strips.
-- On a stone with no identical strips, a hint undoes no right join and cuts no right tie.
-- Carrying out any of these can't crash, short of running out of memory or making 2^56 moves.
+- On a stone with no identical strips, a hint never parts two strips that you've joined as they were
+  in the unbroken stone. It may part any other pair, even one from an order that wins with a gap in
+  its last line. With identical strips, it may undo a right join or cut a right `+`.
 
 **What's hidden** (src/secrecy.stet)
 - The screen has the sentence after a win or a reveal. Until then, neither the screen nor the reply
@@ -101,10 +112,14 @@ of puzzles. `--ascii` draws every mirrored letter like `<R`, for a font that lac
   already right. Where strips are nearly alike, that can let you work out a worn letter (NOTES.md).
 - These rules start after the deal, which can give a worn letter away too: if a worn strip matches
   another on every other line, the two are identical.
+- It isn't proved that the screen and the replies keep the right order of the strips hidden.
 
-The proofs start from a command or a sentence that has been parsed, and stop at the lines that are
-handed over to be printed. Apart from the one about crashes, they cover the calls that return, and
-none says that a call ends.
+**Where the proofs stop**
+- They start once a command or a sentence has been read. Picking out a sentence's letters is only
+  tested, so it isn't proved that none is dropped.
+- They cover the state of the game, and what's hidden. That the screen draws that state correctly is
+  only tested.
+- They don't rule out a hang. Nor do they rule out a crash, except where that's said above.
 
 ## What's only tested
 - Hints are withheld only when guesses alone can win. They prefer a pair that you haven't made with
