@@ -48,3 +48,57 @@ These aren't counted as bugs, but each could hurt a player.
 5. **Some everyday sentences are refused, and the message names a hidden character.** `cœur`,
    `Hawaiʻi` and `STRAẞE` are refused, though `straße` is carved. `secret 1` shows the player the 1.
    Braille goes the other way: `⠓⠑⠇⠇⠕ there` is carved as THERE, where other alphabets are refused.
+
+## 2027-01-07, a second look (ba909d2)
+Two small bugs: one in a hint on a stone with identical strips, and one at the friend's prompt. The
+code hasn't changed since the review above, so its bug is still there.
+
+### What I tried
+- Which joins a hint keeps, which the last review's model left out. In about 7,000 games with 28,000
+  hints, the player made only ties that could all stand in one solution, and a search of the
+  solutions judged each cut. That took in all 40 sentences at every width. Then 17,000 short games
+  on stones with identical strips, each of hints, one long right tie and another hint.
+- At the friend's prompt: Esc, Alt-Backspace, Home, Delete, Tab, control keys, a resized window, a
+  stop and a continue, a hang-up, `TERM=dumb`, and input from a pipe. Ctrl-Z and `fg` during a game.
+- About 55 more odd sentences, with numerals, ligatures, invisible characters and other scripts.
+- Closed and full standard streams, 200,000 steps all undone, and 100,000 `new`s. Each took under
+  3 seconds.
+- The owner's cases. Those in ticket.jsonl and turns.jsonl match, and those in examples.jsonl differ
+  only by the help's new line.
+
+### Bugs
+1. **A hint can break the longest right run on the table, though it fits with every `=`.**
+   - Input: with `--seed 1433 --strips 17`, type `friend`, `the cat sat on the mat`, `hint`,
+     `tie 5 15 7 14 1 4 10 3` and `hint`. The first hint ties TH as `17=2`. The tie is THECATSA.
+   - Right answer: keep THECATSA. NOTES.md lets a hint cut a right `+`, but only by a solution "which
+     has every `=` and places the longest runs first". This run is the longest by far, and there's
+     such a solution: in place of the second hint, `5 15 7 14 1 4 10 3 9 8 12 17 2 6 16 11 13` wins,
+     with every tie intact.
+   - What it did: said "It cut your tie between strips 15 and 7", and tied ECATSA to the other TH.
+     The same letters are joined as before, so the player pays a hint and is no nearer. `undo` is
+     then refused.
+   - Likewise with `--seed 1363 --strips 13`: `friend`, `to be or not to be`, `hint`,
+     `tie 1 3 12 9 13 11 10 4` and `hint` cuts EORNOTTO, though `6 8 1 3 12 9 13 11 10 4 7 2 5` wins.
+   - It's rare: 38 of 13,600 short games on friends' sentences, and none of 3,700 on the program's
+     own. The stone can still be won.
+2. **After a stray Esc, a friend's sentence that goes on with a capital O loses two letters.**
+   - Input: on a terminal, type `friend`. Press Esc, wait ten seconds, and type `Once upon a time`.
+   - Right answer: carve ONCEUPONATIME, or refuse the line. SPEC.md says that the strips hold every
+     letter position. Esc and then `The ox` is carved whole.
+   - What it did: took the sentence as "ce upon a time". The friend sees neither their typing nor a
+     message.
+
+### For the owner to decide
+1. **A hint can cut a right tie on the program's own stones too.** This adds to case 3 above. Ten of
+   the 720 pairs of sentence and width have identical strips, all at 16 strips or more. With
+   `--seed 1127 --strips 18`, type `tie 8 2`, `tie 14 17` and three hints. The third cuts `8+2`, which
+   is right, and keeps `7 8`, which was only dealt that way. Should a tie outweigh an untied pair?
+2. **A friend's corrections can garble the sentence unseen.** The arrows and Home are ignored, and
+   Alt-Backspace deletes one character. `the ox plws`, Left twice and `o` gives "the ox plwso". The
+   friend never gets to check it, and the player then has to restore the slip exactly.
+3. **Emoji made of digits are dropped, where digits are refused.** `The top 🔟 hits` is carved as
+   THETOPHITS, and `I am 💯 sure` as IAMSURE. NOTES.md can be read either way.
+4. **"It won't be shown" holds only if the input is the terminal itself.** With `cat | tmp/main`, the
+   program says that, and the friend's sentence appears as it's typed.
+5. **A friend's stone changes the rest of a seeded series.** With `--seed 1`, `new` gives the same
+   sentence after a friend's stone as without one, but with another shuffle and other worn letters.
