@@ -1,11 +1,7 @@
 # Notes
 
 ## Open questions about the spec
-- **What should `undo` do after a hint?** After `swap 2 3` and a hint that makes `1=9`, putting the
-  strips back as they stood would part 1 and 9, against rule 8. So that `undo` is refused, with a
-  message that says why, and the steps before it stay out of reach too. If the earlier order has
-  every `=` pair side by side, `undo` works as usual. It could instead take the step back and then
-  make the hint's join again, or a hint could always leave nothing to undo.
+None.
 
 ## Rules that must always hold
 1. The strips hold every letter of the sentence exactly once, however I move them.
@@ -68,7 +64,8 @@
 - Each accepted join, `tie`, `untie`, `move` or `swap` is a step, even if it changed nothing. `undo`
   puts the strips and the `+` ties back as they stood before the latest step that's left, and can
   win. It takes no number, and there's no redo. A new stone has no steps.
-- A hint isn't a step, and stays counted. An `undo` that goes back past one keeps its `=`, even on a
+- A hint isn't a step, and stays counted. An `undo` that would part a `=` is refused, so the steps
+  before it are out of reach too. Any other goes back past the hint. It keeps the `=`, even on a
   pair that had a `+` then, and brings back any other `+` of that time that the hint cut.
 - A won or revealed stone can't be changed. `new` and `friend` drop the current one without asking.
 - The program uses all of its own sentences before it repeats any.
