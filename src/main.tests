@@ -1,5 +1,5 @@
 // These tests run the real main on a simulated machine.
-import server/scenarios { CommandResult, becomes_true, run_command, start_command }
+import server/scenarios { CommandResult, HostProcess, becomes_true, run_command, start_command }
 
 fn with_tool(scene: fn()) { scenarios.run(main, autostart: false, scene) }
 
@@ -133,6 +133,37 @@ test "a terminal doesn't echo the friend's sentence" with scenarios {
 
     process.type_text("reveal\r")
     expect becomes_true(1s, () => process.terminal_output().contains("a secret"))
+  })
+}
+
+// Types the keys at a terminal, and returns all that it shows from then until the next prompt.
+fn press(process: HostProcess, keys: Str) -> Text {
+  start = process.terminal_output().size
+  process.type_text(keys)
+  expect becomes_true(1s, () => process.terminal_output()[start..].ends_with("> "))
+  process.terminal_output()[start..]
+}
+
+fn start_at_terminal() -> HostProcess {
+  process = start_command("--seed 1", has_terminal: true)
+  expect becomes_true(1s, () => process.terminal_output().ends_with("> "))
+  process
+}
+
+test "a sentence that a stray key has garbled isn't carved" with scenarios {
+  with_tool(() => {
+    (garbled, meant, reading) = each(
+      ("\u{1b}Once upon a time\r", "Once upon a time\r", "READING: ONCEUPONATIME"),
+      ("the ox plws\u{1b}[D\u{1b}[Do\r", "the ox plows\r", "READING: THEOXPLOWS"),
+    )
+
+    process = start_at_terminal()
+    _ = press(process, "friend\r")
+    expect press(process, garbled).ends_with("again> ")
+    expect press(process, meant).contains("Those don't match. Start again.")
+    expect press(process, meant).ends_with("again> ")
+    expect press(process, meant).contains("A stone in")
+    expect press(process, "reveal\r").upper_ascii().contains(reading)
   })
 }
 
