@@ -101,6 +101,12 @@ type FriendsAnswer = gave(Sentence) | declined | left
 
 // Asks until the friend gives a sentence that can be carved, or an empty line.
 fn ask_friend(edit input: io.Reader) -> FriendsAnswer {
+  claim if succeeds
+      and result is :gave(kept)
+      and Terminal.is_terminal(:input) never returned false {
+    is_typed_twice(kept)
+  }
+
   say("Friend, type a sentence. It won't be shown. An empty line goes back.")
   loop {
     typed = read_unseen(edit input) catch system.FsError.too_large {
@@ -117,6 +123,18 @@ fn ask_friend(edit input: io.Reader) -> FriendsAnswer {
 
     return :gave(parsed)
   }
+}
+
+// The last two lines that were read have the sentence's letters, and it's the first of them.
+spec fn is_typed_twice(kept: Sentence) -> Bool {
+  lines = read_unseen.calls
+  lines.size >= 2
+    and lines[lines.size - 2].result is some(some(first))
+    and lines[lines.size - 1].result is some(some(second))
+    and sentence.parse(first) returns meant
+    and sentence.parse(second) returns again
+    and meant == kept
+    and again.letters == kept.letters
 }
 
 // Returns none at the end of the input, or after Ctrl-C.

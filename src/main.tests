@@ -144,6 +144,11 @@ fn press(process: HostProcess, keys: Str) -> Text {
   process.terminal_output()[start..]
 }
 
+// Leaves out the codes that turn bracketed paste on and off, and the space around the text.
+fn visible(shown: Str) -> Text {
+  shown.replace("\u{1b}[?2004h", "").replace("\u{1b}[?2004l", "").replace("\r", "").trim()
+}
+
 fn start_at_terminal() -> HostProcess {
   process = start_command("--seed 1", has_terminal: true)
   expect becomes_true(1s, () => process.terminal_output().ends_with("> "))
@@ -164,6 +169,48 @@ test "a sentence that a stray key has garbled isn't carved" with scenarios {
     expect press(process, meant).ends_with("again> ")
     expect press(process, meant).contains("A stone in")
     expect press(process, "reveal\r").upper_ascii().contains(reading)
+  })
+}
+
+// What a friend may type, and the letters that arrive. There are none if it can't be carved.
+table Typing | keys: Str                                | letters: Str {
+  plain      | "the ox plows"                           | "THEOXPLOWS"
+  dressed    | "The ôx, plows."                         | "THEOXPLOWS"
+  corrected  | "the ox plw\u{7f}ows"                    | "THEOXPLOWS"
+  arrowed    | "the ox plws\u{1b}[D\u{1b}[Do"           | "THEOXPLWSO"
+  cut_short  | "the ox plow"                            | "THEOXPLOW"
+  digit      | "the 0x plows"                           | ""
+  no_letters | "?!"                                     | ""
+  two_lines  | "\u{1b}[200~the ox plows\ron\u{1b}[201~" | ""
+}
+
+test "a terminal carves a sentence just when it's typed twice with the same letters, unseen" (
+  typings: [Typing; 6],
+) with scenarios {
+  with_tool(() => {
+    process = start_at_terminal()
+    _ = press(process, "friend\r")
+    var first: Typing? = none
+    for typing in typings {
+      shown = press(process, "{typing.keys}\r")
+      expect not shown.contains(" pl")
+      earlier = first.take() else {
+        if typing.letters != "" { first = typing }
+        expect shown.ends_with(if first is none { "sentence> " } else { "again> " })
+        continue
+      }
+
+      if typing.letters != earlier.letters {
+        expect visible(shown) == "Those don't match. Start again.\nsentence>"
+        continue
+      }
+
+      expect shown.contains("A stone in")
+      revealed = press(process, "reveal\r")
+      expect revealed.upper_ascii().contains("READING: {earlier.letters}\r")
+      expect revealed.contains("The ôx, plows.") == (earlier is :dressed)
+      _ = press(process, "friend\r")
+    }
   })
 }
 
