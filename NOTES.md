@@ -21,6 +21,8 @@ None.
 11. A join, `tie`, `untie`, `move` or `swap` that's accepted and doesn't win, followed at once by
     `undo`, leaves the picture and the count of moves exactly as they were.
 12. `undo` never changes a guess, and a refused `undo` changes nothing.
+13. At a terminal, a sentence is carved only after it's been typed twice with the same letters, and
+    neither typing is shown.
 
 ## Other rules
 - The first line runs left or right at random. The reading always follows the true directions, and
@@ -72,9 +74,10 @@ None.
 - A letter is A to Z. Accents are dropped, and a sentence with digits, another alphabet, Æ, Ø or Ł
   is refused. Symbols are dropped like punctuation, so "Salt & pepper" is SALTPEPPER.
 - A symbol that's made of letters, such as ⓗ or ™, is carved as those letters, or else refused.
-- A friend whose sentence is refused is asked again. An empty line goes back to the current stone,
-  with its steps.
-- Ctrl-C, Ctrl-D and Ctrl-Z at the friend's prompt all leave the program, with 0.
+- A friend whose sentence is refused is asked for another. At `again> `, a line that can't be carved,
+  or a paste of several lines, just doesn't match, and no character is named.
+- At either of the friend's prompts, an empty line goes back to the current stone, with its steps.
+  Ctrl-C, Ctrl-D and Ctrl-Z all leave the program, with 0.
 - An empty command draws the strips again. Commands ignore case and commas. `q` and `exit` mean
   `quit`, `?` means `help`, and a list of strips may begin with `join`.
 - The program exits with 0 after `quit` or the end of input, 1 if a game can't read or write, and 2

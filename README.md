@@ -48,6 +48,14 @@ refused if going back would part two strips that a hint tied.
 `--strips N` cuts each stone into 2 to 19 strips, and more is harder. `--seed N` repeats a series
 of puzzles. `--ascii` draws every mirrored letter like `<R`, for a font that lacks them.
 
+## A friend's sentence
+At a terminal, your friend types the sentence twice, unseen. If both lines have the same letters,
+the first is carved, and otherwise they start again. This has limits:
+- A slip that's made twice is carved.
+- The arrow keys do nothing. Correct a slip with Backspace, or start the line again with Ctrl-U.
+- Typing is hidden only when the input is the terminal itself, and not in `cat | tmp/main`. Piped
+  input is read just once.
+
 ## What's proved
 **The stone and its reading**
 - Cutting puts every letter position on exactly one strip, and every strip is always on the table
@@ -114,8 +122,12 @@ of puzzles. `--ascii` draws every mirrored letter like `<R`, for a font that lac
   another on every other line, the two are identical.
 - It isn't proved that the screen and the replies keep the right order of the strips hidden.
 
+**A friend's sentence**
+- At a terminal, a sentence is accepted only if the last two lines that were read have its letters,
+  and it's the first of the two. That two such lines are always accepted is only tested.
+
 **Where the proofs stop**
-- They start once a command or a sentence has been read. Picking out a sentence's letters is only
+- The rest start once a command or a sentence has been read. Picking out a sentence's letters is only
   tested, so it isn't proved that none is dropped.
 - They cover the state of the game, and what's hidden. That the screen draws that state correctly is
   only tested.

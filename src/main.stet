@@ -4,13 +4,14 @@ import io
 import random { Rng }
 import system
 import terminal
+import unix
 import ./command
 import ./deal
 import ./game { Game }
 import ./inscriptions { Deck }
 import ./layout
 import ./picture { Style }
-import ./sentence { Sentence }
+import ./sentence { Problem, Sentence }
 
 type StripCount = Int where 2 <= it <= layout.max_width, "must be from 2 to 19"
 
@@ -80,7 +81,7 @@ fn Session.play(edit self) {
       :act(action) => @act(edit game, action)
       :show => @show(game)
       :new => game = @start_own()
-      :friend => match ask_friend(edit input) {
+      :friend => match without_echo(() => ask_friend(edit input)) {
         :gave(text) => game = @start(text)
         :declined => @show(game)
         :left => return say("")
@@ -99,7 +100,8 @@ fn Session.act(self, edit game: Game, action: command.Action) {
 
 type FriendsAnswer = gave(Sentence) | declined | left
 
-// Asks until the friend gives a sentence that can be carved, or an empty line.
+// Asks until the friend gives a sentence that can be carved, or an empty line. Nobody sees what's
+// typed at a terminal, so there it has to be typed twice.
 fn ask_friend(edit input: io.Reader) -> FriendsAnswer {
   claim if succeeds
       and result is :gave(kept)
@@ -109,19 +111,20 @@ fn ask_friend(edit input: io.Reader) -> FriendsAnswer {
 
   say("Friend, type a sentence. It won't be shown. An empty line goes back.")
   loop {
-    typed = read_unseen(edit input) catch system.FsError.too_large {
-      say("The sentence has to be on one line.")
-      continue
-    }
-
-    line = typed else return :left
-    if line.trim().is_empty() { return :declined }
-    parsed = sentence.parse(line) catch problem {
+    first = ask_once("sentence> ", edit input) catch Problem(problem) {
       say(problem.message())
       continue
     }
 
-    return :gave(parsed)
+    :gave(meant) = first else return first
+    if not Terminal.is_terminal(:input) { return first }
+    second: FriendsAnswer? = ask_once("again> ", edit input) catch Problem(_) { none }
+    match second {
+      some(:gave(again)) if again.letters == meant.letters => return first
+      some(:declined) => return :declined
+      some(:left) => return :left
+      else => say("Those don't match. Start again.")
+    }
   }
 }
 
@@ -137,11 +140,37 @@ spec fn is_typed_twice(kept: Sentence) -> Bool {
     and again.letters == kept.letters
 }
 
+fn ask_once(prompt: LogLine, edit input: io.Reader) -> FriendsAnswer {
+  typed = read_unseen(prompt, edit input) catch system.FsError.too_large {
+    fail Problem.several_lines
+  }
+
+  line = typed else return :left
+  if line.trim().is_empty() { :declined } else { :gave(sentence.parse(line)) }
+}
+
 // Returns none at the end of the input, or after Ctrl-C.
-fn read_unseen(edit input: io.Reader) -> List<u8>? {
-  terminal.read_secret("sentence> ") catch terminal.NoTerminal(_) {
-    io.write_stdout("sentence> ")
+fn read_unseen(prompt: LogLine, edit input: io.Reader) -> List<u8>? {
+  terminal.read_secret(prompt) catch terminal.NoTerminal(_) {
+    io.write_stdout("{prompt}")
     input.read_line()
+  }
+}
+
+// A prompt hides only what's typed while it waits. This also hides keys that come between two.
+fn without_echo<R, E>(ask: fn() -> R fails E) -> R {
+  if not Terminal.is_terminal(:input) { return ask() }
+  usual = set_input_mode(:no_echo)
+  answer = ask()
+  _ = set_input_mode(usual)
+  answer
+}
+
+// Returns the mode that the terminal was in.
+fn set_input_mode(mode: unix.InputMode) -> unix.InputMode {
+  match Terminal.set_input_mode(mode) {
+    :done(was) => was
+    :failed(problem) => fail problem
   }
 }
 

@@ -128,6 +128,8 @@ test "a terminal doesn't echo the friend's sentence" with scenarios {
     process.type_text("friend\r")
     expect becomes_true(1s, () => process.terminal_output().contains("sentence> "))
     process.type_text("a secret\r")
+    expect becomes_true(1s, () => process.terminal_output().contains("again> "))
+    process.type_text("a secret\r")
     expect becomes_true(1s, () => process.terminal_output().contains("A stone in 3 strips"))
     expect not process.terminal_output().contains("secret")
 
@@ -211,6 +213,28 @@ test "a terminal carves a sentence just when it's typed twice with the same lett
       expect revealed.contains("The ôx, plows.") == (earlier is :dressed)
       _ = press(process, "friend\r")
     }
+  })
+}
+
+test "an empty line at either prompt goes back to the stone, with its steps" with scenarios {
+  with_tool(() => {
+    process = start_at_terminal()
+    dealt = press(process, "show\r")
+    moved = press(process, "swap 1 2\r")
+    _ = press(process, "friend\r")
+    if each(false, true) { expect press(process, "the ox\r").ends_with("again> ") }
+    expect visible(moved).ends_with(visible(press(process, each("\r", "  \r"))))
+    expect press(process, "undo\r") == dealt
+  })
+}
+
+test "Ctrl-C, Ctrl-D and Ctrl-Z leave from either prompt" with scenarios {
+  with_tool(() => {
+    process = start_at_terminal()
+    _ = press(process, "friend\r")
+    if each(false, true) { expect press(process, "the ox\r").ends_with("again> ") }
+    process.type_text(each("\u{3}", "\u{4}", "\u{1a}"))
+    expect process.wait_for_exit(1s) == 0
   })
 }
 

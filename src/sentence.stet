@@ -8,12 +8,13 @@ pub type Sentence {
   pub readonly letters: List<Letter>,
 } where letters.size >= 1
 
-pub type Problem = no_letters | not_text | cannot_carve(Char)
+pub type Problem = no_letters | not_text | several_lines | cannot_carve(Char)
 
 pub fn Problem.message(self) -> Text {
   match self {
     :no_letters => "That sentence has no letters."
     :not_text => "That isn't plain text."
+    :several_lines => "The sentence has to be on one line."
     :cannot_carve(char) => "The mason can't carve \"{char}\". Spell it with the letters A to Z."
   }
 }
