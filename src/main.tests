@@ -239,13 +239,16 @@ test "Ctrl-C, Ctrl-D and Ctrl-Z leave from either prompt" with scenarios {
 }
 
 // Plays a transcript, in which "> " marks what's typed. It leaves out the stone and its reading.
-fn expect_transcript(transcript: Str) {
+fn expect_transcript(transcript: Str) { expect_transcript_after("--seed 1", "show", transcript) }
+
+// Does the same with these options, after one command whose reply it passes over.
+fn expect_transcript_after(options: Str, first: Str, transcript: Str) {
   typed = transcript.lines().filter_map(line => line.strip_prefix("> "))
-  said = replies("--seed 1 --ascii", typed)
+  said = replies("{options} --ascii", [first] + typed)
   var played = List<Text>()
   for turn, line in typed {
     played.push("> {line}")
-    for printed in said[turn + 1].lines() {
+    for printed in said[turn + 2].lines() {
       is_stone = ["+-", "|", "Reading:"].any(start => printed.starts_with(start))
       if not is_stone and not printed.is_empty() { played.push(printed) }
     }
@@ -437,6 +440,112 @@ test "a hint brings along ties and right joins, link by link" with scenarios {
     Hint: strip 9 joins on to the right of strip 1.
       1 = 9 + 4   8 + 2   3   5   6   7
     """))
+}
+
+test "a hint keeps right ties on a stone with twins, ahead of a pair that isn't tied"
+    with scenarios {
+  with_tool(
+    () => expect_transcript_after(
+      "--seed 1127 --strips 18",
+      "show",
+      """
+        > tie 8 2
+          1   3   4   5   6   7   8 + 2   9  10  11  12  13  14  15  16  17  18
+        > tie 14 17
+          1   3   4   5   6   7   8 + 2   9  10  11  12  13  14 +17  15  16  18
+        > hint
+        Hint: strip 16 joins on to the right of strip 4.
+          1   3   4 =16   5   6   7   8 + 2   9  10  11  12  13  14 +17  15  18
+        > hint
+        Hint: strip 6 joins on to the right of strip 16.
+          1   3   4 =16 = 6   7   5   8 + 2   9  10  11  12  13  14 +17  15  18
+        > hint
+        Hint: strip 9 joins on to the right of strip 7.
+          1   3   4 =16 = 6   7 = 9   5   8 + 2  10  11  12  13  14 +17  15  18
+        """,
+    )
+  )
+}
+
+test "a hint keeps a long right run, though a twin of its start has a =" with scenarios {
+  with_tool(
+    () => expect_transcript_after(
+      "--seed 1433 --strips 17",
+      "friend\nthe cat sat on the mat",
+      """
+        > hint
+        Hint: strip 2 joins on to the right of strip 17.
+          1   3   4   5   6   7   8   9  10  11  12  13  14  15  16  17 = 2
+        > tie 5 15 7 14 1 4 10 3
+          5 +15 + 7 +14 + 1 + 4 +10 + 3   6   8   9  11  12  13  16  17 = 2
+        > tie 9 8
+          5 +15 + 7 +14 + 1 + 4 +10 + 3   6   9 + 8  11  12  13  16  17 = 2
+        > hint
+        Hint: strip 9 joins on to the right of strip 3.
+          5 +15 + 7 +14 + 1 + 4 +10 + 3 = 9 + 8   6  11  12  13  16  17 = 2
+        """,
+    )
+  )
+}
+
+test "a hint keeps a long right run beside a wrong tie" with scenarios {
+  with_tool(
+    () => expect_transcript_after(
+      "--seed 1433 --strips 17",
+      "friend\nthe cat sat on the mat",
+      """
+        > hint
+        Hint: strip 2 joins on to the right of strip 17.
+          1   3   4   5   6   7   8   9  10  11  12  13  14  15  16  17 = 2
+        > tie 5 15 7 14 1 4 10 3
+          5 +15 + 7 +14 + 1 + 4 +10 + 3   6   8   9  11  12  13  16  17 = 2
+        > tie 9 8
+          5 +15 + 7 +14 + 1 + 4 +10 + 3   6   9 + 8  11  12  13  16  17 = 2
+        > tie 6 11
+          5 +15 + 7 +14 + 1 + 4 +10 + 3   6 +11   9 + 8  12  13  16  17 = 2
+        > hint
+        Hint: strip 9 joins on to the right of strip 3.
+          5 +15 + 7 +14 + 1 + 4 +10 + 3 = 9 + 8  12   6 +11  13  16  17 = 2
+        """,
+    )
+  )
+}
+
+test "a hint keeps ties that only fit together in one way" with scenarios {
+  with_tool(
+    () => expect_transcript_after(
+      "--seed 1 --strips 11",
+      "friend\nabracadabra",
+      """
+        > tie 2 5
+          1   2 + 5   3   4   6   7   8   9  10  11
+        > tie 3 7 4
+          1   2 + 5   3 + 7 + 4   6   8   9  10  11
+        > tie 11 8
+          1   2 + 5   3 + 7 + 4   6   9  10  11 + 8
+        > tie 10 6 9
+          1   2 + 5   3 + 7 + 4  10 + 6 + 9  11 + 8
+        > hint
+        Hint: strip 1 joins on to the right of strip 5.
+          2 + 5 = 1   3 + 7 + 4  10 + 6 + 9  11 + 8
+        > hint
+        Hint: strip 11 joins on to the right of strip 4.
+          2 + 5 = 1   3 + 7 + 4 =11 + 8  10 + 6 + 9
+        Restored, in 4 moves with 2 hints!
+            abracadabra
+        Type new, friend or quit.
+        """,
+    )
+  )
+}
+
+test "a hint doesn't cut up the only run that's tied" with scenarios {
+  with_tool(() => {
+    opening: List<Str> = ["friend", "the cat sat on the mat", "hint", "tie 5 15 7 14 1 4 10 3"]
+    said = replies("--seed 1433 --strips 17", opening + ["hint", "show"])
+    expect said[4].starts_with("Hint:") and said[4].contains("5 +15 + 7 +14 + 1 + 4 +10 + 3")
+    expect not said[4].contains("It cut")
+  })
 }
 
 test "undo takes back one step after another" with scenarios {
