@@ -110,6 +110,11 @@ pub fn Game.act(edit self, action: Action) -> Text? {
     }
   }
 
+  // Twins or not, a hint cuts nothing while one solution has every tie.
+  claim if action is :hint and hint.can_all_stand(old @puzzle.stone, old @hints.given + old @ties) {
+    @ties == old @ties
+  }
+
   claim if succeeds and action is not :undo {
     @move_count
       == old @move_count + Int(action is :join(_, _) | :tie(_, _) | :swap(_, _) | :move(_, _, _))

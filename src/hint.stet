@@ -47,6 +47,7 @@ pub fn Hints.give(edit self, edit puzzle: Puzzle, edit ties: List<Join>) -> Hint
   }
 
   claim keeps_joins_of(@solution, (old puzzle).order, puzzle.order)
+  claim if can_all_stand((old puzzle).stone, old @given + old ties) { ties == old ties }
 
   if puzzle.is_arranged() { return none }
 
@@ -109,6 +110,16 @@ pub fn has_joins(order: Order, joins: [Join]) -> Bool {
 pub spec fn belong_together(stone: Stone, join: Join) -> Bool {
   join.left < stone.width() and join.right < stone.width() and any column in 1..stone.width() {
     stone.are_twins(join.left, column - 1) and stone.are_twins(join.right, column)
+  }
+}
+
+// Some solution has all of the ties. A solution is the unbroken stone, with twins free to trade
+// places.
+pub spec fn can_all_stand(stone: Stone, ties: [Join]) -> Bool {
+  any solution: Order {
+    solution.size() == stone.width()
+      and (every column, strip in solution.strips { stone.are_twins(strip, column) })
+      and every tie in ties { solution.are_joined(tie.left, tie.right) }
   }
 }
 

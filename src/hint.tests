@@ -1,7 +1,7 @@
-import random
+import random { Rng }
 import ./deal
 import ./layout { Width }
-import ./samples { all_orders, order_of, puzzle_of, two_letter_sentences }
+import ./samples { all_orders, order_of, puzzle_of, stone_of, two_letter_sentences }
 import ./sentence
 
 fn Hints.give_untied(edit self, edit puzzle: Puzzle) -> Join? {
@@ -204,6 +204,91 @@ test "hints alone finish a small stone with twins, however it's tied" {
       expect puzzle.is_won() and has_joins(puzzle.order, ties + hints.given)
     }
   }
+}
+
+// Shuffles the pieces that these joins make of the order.
+fn scattered(order: Order, joins: [Join], edit rng: Rng) -> Order {
+  var pieces = List<List<Strip>>()
+  for column, strip in order.strips {
+    if column == 0 or not joins.has(order.join_at(column)) { pieces.push([]) }
+    pieces[pieces.size - 1].push(strip)
+  }
+
+  rng.shuffle(edit pieces)
+  order_of(pieces.flat_map(piece => piece))
+}
+
+fn some_joins(order: Order, edit rng: Rng) -> List<Join> {
+  share = rng.float()
+  joins_of(order.strips).filter(_ => rng.chance(share))
+}
+
+fn stone_with_twins(width: Width, edit rng: Rng) -> Stone {
+  letters = 2 + rng.below(2)
+  text = List.filled_by(width + rng.below(3), _ => "{Char(u8(65 + rng.below(letters)))}").join("")
+  stone_of(text, width)
+}
+
+// Follows the rule word by word, by striking solutions off a list of them all. It returns those
+// that a hint may go by.
+fn modeled_solutions(all: [Order], table: Order, given: [Join], ties: [Join]) -> List<Order> {
+  var left = all.filter(solution => has_joins(solution, given + ties))
+  if left.is_empty() { left = all.filter(solution => has_joins(solution, given)) }
+  var placed = Set<Strip>()
+  for length in reverse 2..=table.size() {
+    starts = List.filled_by(table.size() - length + 1, start => start)
+    runs = starts.map(start => copy table.strips[start..start + length]).sorted()
+    for home in starts {
+      for run in runs {
+        fitting = left.filter(solution => solution.strips[home..home + length] == run)
+        if fitting.is_empty() or run.any(strip => placed.has(strip)) { continue }
+        left = fitting
+        placed.extend(run)
+      }
+    }
+  }
+
+  left
+}
+
+test "a hint goes by a solution with every tie, or else every =, and the longest runs" (seed: Int) {
+  set_time_limit(120s)
+  var rng = random.new(seed)
+  width = 5 + rng.below(3)
+  stone = stone_with_twins(width, edit rng)
+  all = all_orders(width)
+    .filter(strips => every column, strip in strips { stone.are_twins(strip, column) })
+    .map(strips => order_of(strips))
+  for _ in 0..10 {
+    var puzzle = Puzzle(stone, orders.original(width)), hints = Hints(width)
+    for _ in 1..width {
+      table = scattered(puzzle.order, hints.given, edit rng)
+      puzzle.arrange(table)
+      tied = some_joins(table, edit rng).filter(tie => not hints.given.has(tie))
+      allowed = modeled_solutions(all, table, hints.given, tied)
+      var ties = copy tied
+      given = hints.give(edit puzzle, edit ties) else continue
+      expect allowed.has(hints.solution) and has_joins(hints.solution, [given.join])
+      expect given.cuts.all(cut => not has_joins(hints.solution, [cut]))
+    }
+  }
+}
+
+test "on a stone of any width, hints cut none of the ties that one solution has" (
+  width: Width,
+  seed: Int,
+) {
+  var rng = random.new(seed)
+  stone = stone_with_twins(width, edit rng)
+  var solution = orders.original(width)
+  for strip in 0..width {
+    other = rng.below(width)
+    if stone.are_twins(strip, other) { solution.swap(strip, other) }
+  }
+
+  var ties = some_joins(solution, edit rng), hints = Hints(width)
+  var puzzle = Puzzle(stone, scattered(solution, ties, edit rng))
+  while hints.give(edit puzzle, edit ties) is some(given) { expect given.cuts.is_empty() }
 }
 
 // Tries A and B in each worn place, from this strip on.
