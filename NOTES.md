@@ -23,6 +23,7 @@ None.
 12. `undo` never changes a guess, and a refused `undo` changes nothing.
 13. At a terminal, a sentence is carved only after it's been typed twice with the same letters, and
     neither typing is shown.
+14. While all my ties can stand in one solution, a hint cuts none of them.
 
 ## Other rules
 - The first line runs left or right at random. The reading always follows the true directions, and
@@ -58,9 +59,13 @@ None.
 - In a correct join, a strip counts for any of its twins. Rarely, every pair on the table is a pair
   of the original and the text is still wrong. A hint then joins two strips that are apart, though
   their twins stand together elsewhere.
-- With twins, a hint judges joins and ties by one solution, which has every `=` and places the
-  longest runs first. So it may undo a right join or cut a right `+`. Given ABRACADABRA as BRA, ACA,
-  AB, DA and R, it can split AB to make ABRA, though all five fit as they are.
+- A solution is the unbroken stone, with twins free to trade places. An order that wins only with a
+  gap in its last line isn't one.
+- With twins, a hint judges joins and ties by one solution, which has every tie on the table if any
+  solution does, and otherwise every `=`. Among those, it places the longest runs that fit first,
+  tied or not, each as far left as it can go. So it may undo a right join that isn't tied, or cut a
+  right `+` while the ties can't all stand. Given ABRACADABRA as BRA, ACA, AB, DA and R with no
+  ties, it can split AB to make ABRA, though all five fit as they are.
 - A swap, a move, a join or a `tie` counts as one move. Guesses, hints, `untie` and `undo` don't
   count, and nor does a move that's taken back.
 - Each accepted join, `tie`, `untie`, `move` or `swap` is a step, even if it changed nothing. `undo`

@@ -110,7 +110,9 @@ the first is carved, and otherwise they start again. This has limits:
   than there are strips.
 - On a stone with no identical strips, a hint never parts two strips that you've joined as they were
   in the unbroken stone. It may part any other pair, even one from an order that wins with a gap in
-  its last line. With identical strips, it may undo a right join or cut a right `+`.
+  its last line. With identical strips, it may undo a right join that isn't tied.
+- On any stone, a hint cuts nothing while one solution has all your ties. A solution is the unbroken
+  stone, with identical strips free to trade places. If none has them all, it may cut a right `+`.
 
 **What's hidden** (src/secrecy.stet)
 - The screen has the sentence after a win or a reveal. Until then, neither the screen nor the reply
@@ -136,7 +138,8 @@ the first is carved, and otherwise they start again. This has limits:
 ## What's only tested
 - Hints are withheld only when guesses alone can win. They prefer a pair that you haven't made with
   identical strips either. A hint brings along and cuts just what NOTES.md says, and its message
-  names the strips that it joined and each tie that it cut.
+  names the strips that it joined and each tie that it cut. With identical strips, it keeps the
+  longest runs that fit first.
 - After any ties and hints you can still win by hand, and a wrong tie gets the same words as a right
   one.
 - A new stone has nothing to undo, and going back from the friend's prompt loses no step. A win shows

@@ -2,9 +2,13 @@
 //
 // Twins give a stone several solutions, and a join is only right or wrong in one of them. So a hint
 // first finds a solution that the player is close to, and then makes a join of that one. That
-// solution has every earlier hint's join, since those are tied for good.
+// solution has every earlier hint's join, since those are tied for good, and the player's ties too
+// if any solution does.
+part search, proofs/search
+
 import ./layout { Width }
 import ./order as orders { Join, Order, are_distinct, is_moved, joins_of }
+import ./pieces { Pieces, Ties }
 import ./puzzle { Puzzle, twins_in_place_are_arranged }
 import ./stone { Stone, Strip }
 
@@ -52,12 +56,15 @@ pub fn Hints.give(edit self, edit puzzle: Puzzle, edit ties: List<Join>) -> Hint
   if puzzle.is_arranged() { return none }
 
   kinds = kinds_of(puzzle.stone)
-  prove every column, strip in @solution.strips { kinds[strip] == kinds[column] } by {
-    prove puzzle.stone.are_twins(strip, kinds[column])
-      and puzzle.stone.are_twins(column, kinds[strip])
+  proof twins_are_of_a_kind(puzzle.stone, @solution, kinds)
+  closest = @next_solution(puzzle.order, kinds, ties)
+  prove every goal: Order {
+    if is_unbroken(puzzle.stone, goal) { is_solution(goal, kinds) }
+  } by {
+    twins_are_of_a_kind(puzzle.stone, goal, kinds)
   }
 
-  closest = @next_solution(puzzle.order, kinds)
+  prove if can_all_stand(puzzle.stone, @given + ties) { has_joins(closest, ties) }
   solution = closest.strips
   prove every column, strip in solution { puzzle.stone.are_twins(strip, column) }
   proof some_join_is_missing(puzzle, solution)
@@ -82,24 +89,43 @@ pub fn Hints.give(edit self, edit puzzle: Puzzle, edit ties: List<Join>) -> Hint
   proof joins_are_fewer_than_strips(closest, @given + [join])
   @solution = closest
   @given.push(join)
+  prove if has_joins(@solution, ties) { has_joins(puzzle.order, ties) }
   ties.retain(tie => puzzle.order.are_joined(tie.left, tie.right))
   Hint { join, cuts: tied.filter(tie => not ties.has(tie)) }
 }
 
-// Goes by the table alone if that keeps every earlier hint. Otherwise it starts from the last
-// solution, which has them all.
-fn Hints.next_solution(self, table: Order, kinds: [Strip]) -> Order {
+// Keeps every tie if some solution does. Otherwise it keeps every earlier hint, as the last did.
+fn Hints.next_solution(self, table: Order, kinds: [Strip], ties: [Join]) -> Order {
   proved require kinds.size == table.size(), is_solution(@solution, kinds)
+  proved require has_joins(table, @given), has_joins(table, ties)
   claim is_solution(result, kinds) and has_joins(result, @given)
+  claim every goal: Order {
+    if solves(goal, kinds, @given + ties) { has_joins(result, ties) }
+  }
 
-  closest = closest_solution(table, kinds, orders.original(table.size()), keeping: [])
-  if has_joins(closest, @given) { return closest }
-  closest_solution(table, kinds, @solution, keeping: @given)
+  all_ties = @given + ties
+  match solution_with(all_ties, table, kinds, @solution, fixed: []) {
+    some(start) => closest_keeping(all_ties, table, kinds, start)
+    none => closest_keeping(@given, table, kinds, @solution)
+  }
 }
 
-pub spec fn Hints.are_for(self, stone: Stone) -> Bool {
-  @solution.size() == stone.width()
-    and every column, strip in @solution.strips { stone.are_twins(strip, column) }
+// Goes by the table alone if that keeps the joins. Otherwise it works from `start`, which has them.
+fn closest_keeping(joins: [Join], table: Order, kinds: [Strip], start: Order) -> Order {
+  proved require kinds.size == table.size(), is_solution(start, kinds), has_joins(start, joins)
+  claim is_solution(result, kinds) and has_joins(result, joins)
+
+  closest = closest_solution(table, kinds, orders.original(table.size()), keeping: [])
+  if has_joins(closest, joins) { return closest }
+  closest_solution(table, kinds, start, keeping: joins)
+}
+
+pub spec fn Hints.are_for(self, stone: Stone) -> Bool { is_unbroken(stone, @solution) }
+
+// The order is a solution: the unbroken stone, with twins free to trade places.
+spec fn is_unbroken(stone: Stone, order: Order) -> Bool {
+  order.size() == stone.width()
+    and every column, strip in order.strips { stone.are_twins(strip, column) }
 }
 
 pub fn has_joins(order: Order, joins: [Join]) -> Bool {
@@ -113,13 +139,10 @@ pub spec fn belong_together(stone: Stone, join: Join) -> Bool {
   }
 }
 
-// Some solution has all of the ties. A solution is the unbroken stone, with twins free to trade
-// places.
+// Some solution has all of the ties.
 pub spec fn can_all_stand(stone: Stone, ties: [Join]) -> Bool {
   any solution: Order {
-    solution.size() == stone.width()
-      and (every column, strip in solution.strips { stone.are_twins(strip, column) })
-      and every tie in ties { solution.are_joined(tie.left, tie.right) }
+    is_unbroken(stone, solution) and every tie in ties { solution.are_joined(tie.left, tie.right) }
   }
 }
 
@@ -142,7 +165,7 @@ fn kinds_of(stone: Stone) -> List<Strip> {
 }
 
 // Finds a place in the stone for each run of strips on the table, the longest runs first. It passes
-// over a place that would cost the solution a join that it has to keep.
+// over a place only if that would leave no solution with the joins that it has to keep.
 fn closest_solution(table: Order, kinds: [Strip], start: Order, keeping: [Join]) -> Order {
   proved require kinds.size == table.size(), is_solution(start, kinds), has_joins(start, keeping)
   claim never panics
@@ -156,16 +179,9 @@ fn closest_solution(table: Order, kinds: [Strip], start: Order, keeping: [Join])
       if rivals.any(strip => settled.has(strip)) { continue }
       for run in find_runs(table, kinds, kinds[home..home + length], settled) {
         prove run.size == length and every strip in run { strip < width }
-        var tried = solution
-        for at, strip in run {
-          // Only twins are ever swapped.
-          invariant is_solution(tried, kinds)
-
-          tried.swap(strip, tried.strips[home + at])
-        }
-
-        if not has_joins(tried, keeping) { continue }
-        solution = tried
+        tried = with_run_at(solution, run, home, kinds) else continue
+        solution =
+          solution_with(keeping, table, kinds, tried, fixed: settled.keys() + run) else continue
         settled.extend(run)
         break
       }
@@ -286,6 +302,16 @@ fn count_pairs(kinds: [Strip], pair: [Strip]) -> Int {
 
 spec fn has_every_join(table: Order, strips: [Strip]) -> Bool {
   every at in 1..strips.size { table.are_joined(strips[at - 1], strips[at]) }
+}
+
+proof fn twins_are_of_a_kind(stone: Stone, solution: Order, kinds: [Strip]) {
+  require is_unbroken(stone, solution), kinds == kinds_of(stone)
+
+  claim is_solution(solution, kinds)
+
+  prove every column, strip in solution.strips { kinds[strip] == kinds[column] } by {
+    prove stone.are_twins(strip, kinds[column]) and stone.are_twins(column, kinds[strip])
+  }
 }
 
 // A table with all of a solution's joins would be that solution, so there's always a hint to give.

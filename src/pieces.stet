@@ -38,6 +38,7 @@ pub fn Pieces.piece_of(self, strip: Strip) -> List<Strip> {
   claim every other in result { other < @table.size() }
   claim every other in 0..@table.size() { result.has(other) == @share_a_piece(strip, other) }
   claim are_distinct(result) and @is_of_whole_pieces(result)
+  claim every at in 1..result.size { @ties.has(Join { left: result[at - 1], right: result[at] }) }
 
   run = @run_of(strip)
   piece = copy @table.strips[run.start..run.end]

@@ -13,6 +13,14 @@ expect_text 'Restored, in 1 move with 0 hints!'
 yes hint | head -n 19 | "$PROGRAM" --strips 19 > out
 expect_text 'No strips are left to join.'
 
+# The slowest ties to judge are many short pieces that fit nearly anywhere.
+{
+  printf 'friend\naaaaaaaaaaaaaaaaabc\n'
+  seq 1 2 17 | awk '{ print "tie", $1, $1 + 1 }'
+  yes hint | head -n 18
+} | "$PROGRAM" --strips 19 --seed 1 > out
+expect_text 'Restored'
+
 # Input that can't be read is reported.
 status=0
 "$PROGRAM" < . > out 2>&1 || status=$?

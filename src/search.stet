@@ -1,0 +1,194 @@
+// Finds a solution that has a given set of joins, if there is one.
+//
+// With twins, a piece may fit in several places, and the first may leave no room for another piece.
+// So this tries them all, a piece at a time.
+part of hint
+
+// The joins are some of the table's. The fixed strips stay where they are in `start`.
+fn solution_with(
+  joins: [Join],
+  table: Order,
+  kinds: [Strip],
+  start: Order,
+  fixed: [Strip],
+) -> Order? {
+  proved require kinds.size == table.size(), is_solution(start, kinds)
+  claim never panics
+  claim if result is some(found) { solves(found, kinds, joins) }
+
+  // With no strip fixed, it never misses one.
+  spec is_free = fixed.is_empty() and has_joins(table, joins)
+  claim every goal: Order {
+    if is_free and solves(goal, kinds, joins) { result is not none }
+  }
+
+  if has_joins(start, joins) { return start }
+
+  // Each draft is a solution that has the joins of the settled strips.
+  pieces = Pieces { table, ties: Ties { by_player: joins } }
+  var drafts: List<Order> = [start], settled = copy fixed
+  for strip in 0..table.size() {
+    invariant every draft in drafts { is_solution(draft, kinds) }
+    invariant if is_free {
+      every join in joins { settled.has(join.left) == settled.has(join.right) }
+    }
+
+    invariant if is_free {
+      every join in joins { join.left >= strip or settled.has(join.left) }
+    }
+
+    invariant if is_free {
+      every draft in drafts { has_settled_joins(draft, joins, settled) }
+    }
+
+    invariant every goal: Order {
+      if is_free and solves(goal, kinds, joins) { has_one_like(drafts, goal, settled) }
+    }
+
+    piece = pieces.piece_of(strip)
+    prove piece.has(strip)
+    prove if is_free { is_piece_of(piece, joins) } by { piece_follows_joins(pieces, piece) }
+    prove every at, each in piece {
+      if is_free { settled.has(each) == settled.has(piece[0]) }
+    } by {
+      settled_whole(piece, joins, settled, at)
+    }
+
+    if piece.size == 1 or piece.any(each => settled.has(each)) { continue }
+
+    prove every goal: Order {
+      if is_free and solves(goal, kinds, joins) { has_every_join(goal, piece) }
+    }
+
+    tried = with_piece(drafts, piece, kinds, settled)
+    prove every each in tried {
+      if is_free { has_settled_joins(each, joins, settled + piece) }
+    } by {
+      if drafts.first_where(draft => leaves_in_place(draft, each, settled)) is some(draft) {
+        settling_keeps_joins(draft, each, joins, settled, piece)
+      }
+    }
+
+    settled += piece
+    prove every goal: Order {
+      if is_free and solves(goal, kinds, joins) { has_one_like(tried, goal, settled) }
+    }
+
+    drafts = one_of_each(tried, settled)
+  }
+
+  drafts.first_where(draft => has_joins(draft, joins))
+}
+
+// Puts the piece in each place that each draft has for it.
+fn with_piece(drafts: [Order], piece: [Strip], kinds: [Strip], settled: [Strip]) -> List<Order> {
+  proved require every draft in drafts { is_solution(draft, kinds) }
+  proved require is_new_piece(piece, kinds, settled)
+  claim never panics
+  claim every tried in result { is_solution(tried, kinds) and has_every_join(tried, piece) }
+  claim every tried in result {
+    any draft in drafts { leaves_in_place(draft, tried, settled) }
+  }
+
+  claim every goal: Order {
+    if is_solution(goal, kinds)
+        and has_every_join(goal, piece)
+        and has_one_like(drafts, goal, settled) {
+      has_one_like(result, goal, settled + piece)
+    }
+  }
+
+  var found = List<Order>()
+  for at, draft in drafts {
+    invariant every tried in found { is_solution(tried, kinds) and has_every_join(tried, piece) }
+    invariant every tried in found {
+      any each in drafts { leaves_in_place(each, tried, settled) }
+    }
+
+    invariant every goal: Order {
+      if is_solution(goal, kinds)
+          and has_every_join(goal, piece)
+          and has_one_like(drafts[..at], goal, settled) {
+        has_one_like(found, goal, settled + piece)
+      }
+    }
+
+    found += placings(draft, piece, kinds, settled)
+  }
+
+  found
+}
+
+fn placings(draft: Order, piece: [Strip], kinds: [Strip], settled: [Strip]) -> List<Order> {
+  proved require is_solution(draft, kinds), is_new_piece(piece, kinds, settled)
+  claim never panics
+  claim every tried in result {
+    is_solution(tried, kinds)
+      and has_every_join(tried, piece)
+      and leaves_in_place(draft, tried, settled)
+  }
+
+  claim every goal: Order {
+    if is_solution(goal, kinds)
+        and has_every_join(goal, piece)
+        and are_alike(draft, goal, settled) {
+      has_one_like(result, goal, settled + piece)
+    }
+  } by {
+    piece_has_room(draft, goal, piece, kinds, settled)
+  }
+
+  var found = List<Order>()
+  for home in 0..kinds.size - piece.size + 1 {
+    invariant every tried in found {
+      is_solution(tried, kinds)
+        and has_every_join(tried, piece)
+        and leaves_in_place(draft, tried, settled)
+    }
+
+    invariant every earlier in 0..home {
+      if has_room(draft, piece, earlier, kinds, settled) {
+        any tried in found { is_placed(draft, tried, piece, earlier) }
+      }
+    }
+
+    if draft.strips[home..home + piece.size].any(rival => settled.has(rival)) { continue }
+    found.push(with_run_at(draft, piece, home, kinds) else continue)
+  }
+
+  found
+}
+
+// If the settled strips take up the same columns in two drafts, the pieces to come fit both alike.
+// Keeping just one of those leaves some thousands at most, on the widest stone.
+fn one_of_each(drafts: [Order], settled: [Strip]) -> List<Order> {
+  claim never panics
+  claim every kept in result { drafts.has(kept) }
+  claim every draft in drafts { has_one_like(result, draft, settled) }
+  claim every goal: Order {
+    if has_one_like(drafts, goal, settled) { has_one_like(result, goal, settled) }
+  }
+
+  Map.of(drafts, draft => (draft.strips.map(strip => settled.has(strip)), draft)).values()
+}
+
+// The run's strips trade places with those in the columns from `home` on, if those are their twins.
+fn with_run_at(start: Order, run: [Strip], home: Size, kinds: [Strip]) -> Order? {
+  proved require is_solution(start, kinds), home + run.size <= kinds.size
+  proved require every strip in run { strip < kinds.size }
+  claim never panics
+  claim (result is not none) == every at, strip in run { kinds[strip] == kinds[home + at] }
+  claim if result is some(solution) { is_solution(solution, kinds) }
+  claim if result is some(solution) and are_distinct(run) { is_placed(start, solution, run, home) }
+
+  if any at, strip in run { kinds[strip] != kinds[home + at] } { return none }
+  var solution = start
+  for at, strip in run {
+    invariant is_solution(solution, kinds)
+    invariant if are_distinct(run) { is_placed(start, solution, run[..at], home) }
+
+    solution.swap(strip, solution.strips[home + at])
+  }
+
+  solution
+}
