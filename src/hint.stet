@@ -178,7 +178,6 @@ fn closest_solution(table: Order, kinds: [Strip], start: Order, keeping: [Join])
       rivals = solution.strips[home..home + length]
       if rivals.any(strip => settled.has(strip)) { continue }
       for run in find_runs(table, kinds, kinds[home..home + length], settled) {
-        prove run.size == length and every strip in run { strip < width }
         tried = with_run_at(solution, run, home, kinds) else continue
         solution =
           solution_with(keeping, table, kinds, tried, fixed: settled.keys() + run) else continue

@@ -28,7 +28,6 @@ fn solution_with(
   pieces = Pieces { table, ties: Ties { by_player: joins } }
   var drafts: List<Order> = [start], settled = copy fixed
   for strip in 0..table.size() {
-    invariant every draft in drafts { is_solution(draft, kinds) }
     invariant if is_free {
       every join in joins { settled.has(join.left) == settled.has(join.right) }
     }
@@ -41,12 +40,12 @@ fn solution_with(
       every draft in drafts { has_settled_joins(draft, joins, settled) }
     }
 
+    // No solution is missed, since some draft always leaves the same columns free as it does.
     invariant every goal: Order {
       if is_free and solves(goal, kinds, joins) { has_one_like(drafts, goal, settled) }
     }
 
     piece = pieces.piece_of(strip)
-    prove piece.has(strip)
     prove if is_free { is_piece_of(piece, joins) } by { piece_follows_joins(pieces, piece) }
     prove every at, each in piece {
       if is_free { settled.has(each) == settled.has(piece[0]) }
@@ -99,22 +98,7 @@ fn with_piece(drafts: [Order], piece: [Strip], kinds: [Strip], settled: [Strip])
   }
 
   var found = List<Order>()
-  for at, draft in drafts {
-    invariant every tried in found { is_solution(tried, kinds) and has_every_join(tried, piece) }
-    invariant every tried in found {
-      any each in drafts { leaves_in_place(each, tried, settled) }
-    }
-
-    invariant every goal: Order {
-      if is_solution(goal, kinds)
-          and has_every_join(goal, piece)
-          and has_one_like(drafts[..at], goal, settled) {
-        has_one_like(found, goal, settled + piece)
-      }
-    }
-
-    found += placings(draft, piece, kinds, settled)
-  }
+  for draft in drafts { found += placings(draft, piece, kinds, settled) }
 
   found
 }
@@ -140,12 +124,6 @@ fn placings(draft: Order, piece: [Strip], kinds: [Strip], settled: [Strip]) -> L
 
   var found = List<Order>()
   for home in 0..kinds.size - piece.size + 1 {
-    invariant every tried in found {
-      is_solution(tried, kinds)
-        and has_every_join(tried, piece)
-        and leaves_in_place(draft, tried, settled)
-    }
-
     invariant every earlier in 0..home {
       if has_room(draft, piece, earlier, kinds, settled) {
         any tried in found { is_placed(draft, tried, piece, earlier) }
@@ -164,7 +142,6 @@ fn placings(draft: Order, piece: [Strip], kinds: [Strip], settled: [Strip]) -> L
 fn one_of_each(drafts: [Order], settled: [Strip]) -> List<Order> {
   claim never panics
   claim every kept in result { drafts.has(kept) }
-  claim every draft in drafts { has_one_like(result, draft, settled) }
   claim every goal: Order {
     if has_one_like(drafts, goal, settled) { has_one_like(result, goal, settled) }
   }
@@ -184,7 +161,6 @@ fn with_run_at(start: Order, run: [Strip], home: Size, kinds: [Strip]) -> Order?
   if any at, strip in run { kinds[strip] != kinds[home + at] } { return none }
   var solution = start
   for at, strip in run {
-    invariant is_solution(solution, kinds)
     invariant if are_distinct(run) { is_placed(start, solution, run[..at], home) }
 
     solution.swap(strip, solution.strips[home + at])

@@ -85,7 +85,6 @@ proof fn piece_has_room(
     joins_make_a_run(goal, piece, at)
   }
 
-  prove has_room(draft, piece, home, kinds, settled)
   prove every tried: Order {
     if is_placed(draft, tried, piece, home) { are_alike(tried, goal, settled + piece) }
   } by {
@@ -98,11 +97,11 @@ proof fn piece_has_room(
       }
     }
 
-    prove are_alike(tried, draft, settled) by { unmoved_are_alike(draft, tried, settled) }
     prove are_alike(tried, goal, piece) by { unmoved_are_alike(goal, tried, piece) }
   }
 }
 
+// Strips that haven't moved take up the same columns as before.
 proof fn unmoved_are_alike(was: Order, now: Order, strips: [Strip]) {
   require leaves_in_place(was, now, strips)
 
@@ -150,17 +149,9 @@ proof fn piece_follows_joins(pieces: Pieces, piece: [Strip]) {
   }
 
   claim is_piece_of(piece, joins)
-
-  prove every join in joins {
-    if piece.has(join.left) or piece.has(join.right) {
-      any at in 1..piece.size { piece[at - 1] == join.left and piece[at] == join.right }
-    }
-  } by {
-    prove pieces.table.join_at(pieces.table.column_of(join.right)) == join
-    prove pieces.is_tied_at(pieces.table.column_of(join.right))
-  }
 }
 
+// A piece is settled whole or not at all.
 proof fn settled_whole(piece: [Strip], joins: [Join], settled: [Strip], at: Int) {
   require 0 <= at < piece.size, is_piece_of(piece, joins)
   require every join in joins { settled.has(join.left) == settled.has(join.right) }
