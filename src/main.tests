@@ -122,6 +122,28 @@ test "a friend may try again, or go back to the puzzle as it was" with scenarios
   })
 }
 
+test "a symbol is refused by name, unless it's ASCII or spells letters" with scenarios {
+  with_tool(() => {
+    refused: List<(Str, Str)> = [
+      ("Send an 🆘 now", "🆘"),
+      ("🇭 🇪 🇱 🇱 🇴 there", "🇭"),
+      ("The top 🔟 hits", "🔟"),
+      ("⠓⠑⠇⠇⠕ there", "⠓"),
+      ("Happy birthday 🎂", "🎂"),
+      ("Save the £", "£"),
+    ]
+
+    (line, symbol) = refused[each(0..refused.size)]
+    salt = "¡Salt & pepper™ — for a few $ + “tips”…"
+    said = replies("--seed 1", ["friend", line, salt, "reveal", "show"])
+    expect said[1].lines()[1..3] == [
+      "sentence> The mason can't carve \"{symbol}\". Spell it with the letters A to Z.",
+      "sentence> A stone in 6 strips, with 2 worn letters.",
+    ]
+    expect said[2].contains("Reading: SaLTPEPPERTMFORAFEWTIpS\n\nIt said:\n    {salt}\n")
+  })
+}
+
 test "a terminal doesn't echo the friend's sentence" with scenarios {
   with_tool(() => {
     process = start_command("", has_terminal: true)
