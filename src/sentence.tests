@@ -28,14 +28,22 @@ test "every ASCII letter is kept, in order" (bytes: List<u8>) {
   }
 }
 
-test "no character of Unicode is left out if it's written with a letter" {
-  set_time_limit(120s)
-  letters = unicode.property_ranges("Alphabetic") else panic("Unicode has this property")
+// Returns the code points that have one of these Unicode properties.
+fn codes_with(properties: [Str]) -> Set<Int> {
   var codes = Set<Int>()
-  for range in letters.chunks(2) {
-    for code in range[0]..=range[1] { codes.add(code) }
+  for property in properties {
+    ranges = unicode.property_ranges(property) else panic("Unicode has this property")
+    for range in ranges.chunks(2) {
+      for code in range[0]..=range[1] { codes.add(code) }
+    }
   }
 
+  codes
+}
+
+test "no character of Unicode is left out if it's written with a letter" {
+  set_time_limit(120s)
+  codes = codes_with(["Alphabetic"])
   for code in 0..=0x10ffff {
     char = Char.of(u32(code)) else continue
     sentence = parse("a{char}") catch _ { continue }
@@ -44,4 +52,31 @@ test "no character of Unicode is left out if it's written with a letter" {
       expect not codes.has(Int(part)) or unicode.category(part).label.starts_with("M")
     }
   }
+}
+
+test "every character of Unicode is carved, refused, or of a kind that's left out" {
+  set_time_limit(120s)
+  silent = codes_with(["White_Space", "Punctuation", "Mn", "Default_Ignorable_Code_Point"])
+    .union(codes_with(["ASCII"]).intersection(codes_with(["Symbol"])))
+  lone_accents = codes_with(["Modifier_Symbol"]).intersection(codes_with(["Diacritic"]))
+  var dropped = List<Char>()
+  for code in 0..=0x10ffff {
+    char = Char.of(u32(code)) else continue
+    sentence = parse("a{char}") catch problem {
+      // Of those kinds, it refuses only what can't be printed, and letters that happen to be blank.
+      if char.is_unsafe_to_print() {
+        expect problem == :not_text
+      } else {
+        expect problem == :cannot_carve(char) and (not silent.has(code) or unicode.is_letter(char))
+      }
+
+      continue
+    }
+
+    if sentence.letters.size == 1 and not silent.has(code) and not lone_accents.has(code) {
+      dropped.push(char)
+    }
+  }
+
+  expect dropped.is_empty()
 }
