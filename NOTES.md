@@ -24,6 +24,8 @@ None.
 13. At a terminal, a sentence is carved only after it's been typed twice with the same letters, and
     neither typing is shown.
 14. While all my ties can stand in one solution, a hint cuts none of them.
+15. Every character of a friend's sentence is carved, refused, or of a kind that README.md lists as
+    left out.
 
 ## Other rules
 - The first line runs left or right at random. The reading always follows the true directions, and
@@ -76,9 +78,9 @@ None.
   pair that had a `+` then, and brings back any other `+` of that time that the hint cut.
 - A won or revealed stone can't be changed. `new` and `friend` drop the current one without asking.
 - The program uses all of its own sentences before it repeats any.
-- A letter is A to Z. Accents are dropped, and a sentence with digits, another alphabet, Æ, Ø or Ł
-  is refused. Symbols are dropped like punctuation, so "Salt & pepper" is SALTPEPPER.
-- A symbol that's made of letters, such as ⓗ or ™, is carved as those letters, or else refused.
+- An accent is any mark that takes no room of its own, or such a mark typed alone, as in `don´t`.
+  A mark that changes the direction of text is refused as not plain text, though it's invisible. A
+  blank that Unicode counts as a letter, such as the Hangul filler, is refused too.
 - A friend whose sentence is refused is asked for another. At `again> `, a line that can't be carved,
   or a paste of several lines, just doesn't match, and no character is named.
 - At either of the friend's prompts, an empty line goes back to the current stone, with its steps.

@@ -49,6 +49,11 @@ refused if going back would part two strips that a hint tied.
 of puzzles. `--ascii` draws every mirrored letter like `<R`, for a font that lacks them.
 
 ## A friend's sentence
+The mason carves the letters A to Z. Only spaces, punctuation, accents, invisible characters and
+ASCII symbols such as & and $ are left out, so "Salt & pepper" is SALTPEPPER. A symbol that Unicode
+spells with plain letters, such as ⓗ or ™, is carved as those. Anything else is refused, including
+digits, other alphabets, Æ, Œ, Ø, Ł and symbols such as 🎂, 🆘 and £.
+
 At a terminal, your friend types the sentence twice, unseen. If both lines have the same letters,
 the first is carved, and otherwise they start again. This has limits:
 - A slip that's made twice is carved.
@@ -148,7 +153,8 @@ the first is carved, and otherwise they start again. This has limits:
   top line is all one letter is dealt in a wrong order too, if it has one.
 - The picture shows the strips, their numbers, each `+` and `=` and the reading as they are, and
   mirrors the right letters.
-- Reading commands and friends' sentences, up to a million letters.
+- Reading commands and friends' sentences, up to a million letters. Each character of Unicode is
+  tried, and is carved, refused, or of a kind that's left out.
 - The loop that reads and prints: a line that isn't a command changes nothing, a friend's typing
   isn't echoed, and nothing else that's printed gives away a secret, apart from the one character
   that's named when a friend's sentence is refused.

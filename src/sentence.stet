@@ -19,35 +19,34 @@ pub fn Problem.message(self) -> Text {
   }
 }
 
-// Leaves out spaces, punctuation, symbols and accents. A digit or a letter of another alphabet is
-// refused, because leaving it out would change what the sentence says.
+// A character is carved or refused unless it's known to say nothing, because leaving it out might
+// change what the sentence says.
 pub fn parse(line: [u8]) -> Sentence {
   written = line.utf8() else fail Problem.not_text
   text = unicode.words(written).join(" ")
   var letters = List<Letter>()
   for char in text.chars {
     if char.is_unsafe_to_print() { fail Problem.not_text }
-    if is_spoken(char) {
-      letters.extend(spell(char) else fail Problem.cannot_carve(char))
-    }
+    if is_left_out(char) { continue }
+    letters.extend(spell(char) else fail Problem.cannot_carve(char))
   }
 
   if letters.is_empty() { fail Problem.no_letters }
   Sentence { text, letters }
 }
 
-// Returns true for the letters and numerals of any script.
-fn is_spoken(char: Char) -> Bool {
-  unicode.is_letter(char)
-    or unicode.category(char) is :decimal_number | :letter_number | :other_number
-    or is_lettered_symbol(char)
+// Returns true for spaces, punctuation, accents, invisible characters and ASCII symbols.
+fn is_left_out(char: Char) -> Bool {
+  if unicode.is_letter(char) { return false }
+  if Int(char) < 128 { return not char.is_digit() }
+  unicode.category(char).label.starts_with("P")
+    or is_accent(char)
+    or unicode.is_default_ignorable(char)
 }
 
-// Unicode counts ⓗ and ™ as symbols. It gives the plain letters for all but the filled-in ones.
-fn is_lettered_symbol(char: Char) -> Bool {
-  if not unicode.is_punctuation_or_symbol(char) { return false }
-  char is '🅐'..='🅩' | '🅰'..='🆉'
-    or unicode.nfkd("{char}").char_list().any(part => unicode.is_letter(part))
+// An accent may be on a letter, or stand alone as in don´t. Unicode puts that kind on a space.
+fn is_accent(char: Char) -> Bool {
+  unicode.nfkd("{char}").trim().char_list().all(part => unicode.category(part) is :nonspacing_mark)
 }
 
 // Returns the plain capitals for a character, such as E for é and SS for ß, if it has any.
@@ -58,5 +57,5 @@ fn spell(char: Char) -> List<Letter>? {
     letters.push(try Letter.of(try u8.of(Int(part))))
   }
 
-  letters
+  if letters.is_empty() { none } else { letters }
 }

@@ -6,6 +6,7 @@ expect carved("Café Straße") == "CAFESTRASSE"
 expect carved("Cafe\u{301}") == "CAFE"
 expect carved("I") == "I"
 expect carved("ⓗⓔⓛⓛⓞ there") == "HELLOTHERE"
+expect carved("Don´t\u{ad} stop\u{200b}") == "DONTSTOP"
 
 expect parse(" Turn,\t ox! ").text == "Turn, ox!"
 
