@@ -144,6 +144,17 @@ test "a symbol is refused by name, unless it's ASCII or spells letters" with sce
   })
 }
 
+test "ordinary spellings are carved, but not œ" with scenarios {
+  with_tool(() => {
+    (line, reading) = each(("donʼt go", "DONTGO"), ("Hawaiʻi", "HAWAII"), ("STRAẞE", "STRASSE"))
+    said = replies("--seed 1", ["friend", line, "reveal", "friend", "cœur", "", "show"])
+    expect said[1].contains("sentence> A stone in 3 strips, with 1 worn letter.")
+    expect said[2].upper_ascii().contains("READING: {reading}\n")
+    expect said[2].contains("It said:\n    {line}\n")
+    expect said[3].contains("The mason can't carve \"œ\".") and said[3].ends_with(said[2])
+  })
+}
+
 test "a terminal doesn't echo the friend's sentence" with scenarios {
   with_tool(() => {
     process = start_command("", has_terminal: true)
