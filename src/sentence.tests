@@ -81,3 +81,22 @@ test "every character of Unicode is carved, refused, or of a kind that's left ou
 
   expect dropped.is_empty()
 }
+
+fn outcome(char: Char) -> Text {
+  carved("a{char}") catch _ { "refused" }
+}
+
+test "a letter is carved or refused alike in either case" {
+  pairs = unicode.case_pairs().map(code => Char.of(u32(code)) else panic("these are characters"))
+  for pair in pairs.chunks(2) {
+    // One accent, the Greek iota that's written below a vowel, has a letter as its capital.
+    if pair.has('\u{345}') { continue }
+    expect (pair, outcome(pair[0])) == (pair, outcome(pair[1]))
+  }
+}
+
+test "every way to type an apostrophe is left out" {
+  expect outcome(each('\'', '‘', '’', '`', '´', '′', '＇', 'ʻ', 'ʼ')) == "A"
+}
+
+expect outcome(each('Æ', 'Œ', 'Ø', 'Ł')) == "refused"
