@@ -78,7 +78,7 @@ None.
   pair that had a `+` then, and brings back any other `+` of that time that the hint cut.
 - A won or revealed stone can't be changed. `new` and `friend` drop the current one without asking.
 - The program uses all of its own sentences before it repeats any.
-- An accent is any mark that takes no room of its own, or such a mark typed alone, as in `don´t`.
+- An accent is what Unicode calls a nonspacing mark, or such a mark typed alone, as in `don´t`.
   A mark that changes the direction of text is refused as not plain text, though it's invisible. A
   blank that Unicode counts as a letter, such as the Hangul filler, is refused too.
 - A friend whose sentence is refused is asked for another. At `again> `, a line that can't be carved,

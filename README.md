@@ -50,9 +50,10 @@ of puzzles. `--ascii` draws every mirrored letter like `<R`, for a font that lac
 
 ## A friend's sentence
 The mason carves the letters A to Z. Only spaces, punctuation, accents, invisible characters and
-ASCII symbols such as & and $ are left out, so "Salt & pepper" is SALTPEPPER. A symbol that Unicode
-spells with plain letters, such as ⓗ or ™, is carved as those. Anything else is refused, including
-digits, other alphabets, Æ, Œ, Ø, Ł and symbols such as 🎂, 🆘 and £.
+ASCII symbols such as & and $ are left out, so "Salt & pepper" is SALTPEPPER. The marks in "donʼt"
+and "Hawaiʻi" count as apostrophes, and ß and ẞ are SS. A symbol that Unicode spells with plain
+letters, such as ⓗ or ™, is carved as those. Anything else is refused, including digits, other
+alphabets, Æ, Œ, Ø, Ł and symbols such as 🎂, 🆘 and £.
 
 At a terminal, your friend types the sentence twice, unseen. If both lines have the same letters,
 the first is carved, and otherwise they start again. This has limits:

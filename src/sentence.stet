@@ -37,7 +37,8 @@ pub fn parse(line: [u8]) -> Sentence {
 
 // Returns true for spaces, punctuation, accents, invisible characters and ASCII symbols.
 fn is_left_out(char: Char) -> Bool {
-  if unicode.is_letter(char) { return false }
+  // Unicode counts these two apostrophes, of donʼt and Hawaiʻi, as letters.
+  if unicode.is_letter(char) { return char is '\u{2bc}' | '\u{2bb}' }
   if Int(char) < 128 { return not char.is_digit() }
   unicode.category(char).label.starts_with("P")
     or is_accent(char)
@@ -52,7 +53,9 @@ fn is_accent(char: Char) -> Bool {
 // Returns the plain capitals for a character, such as E for é and SS for ß, if it has any.
 fn spell(char: Char) -> List<Letter>? {
   var letters = List<Letter>()
-  for part in unicode.upper(unicode.nfkd("{char}")).chars {
+
+  // Folding the case first turns ẞ, which is already a capital, into ss.
+  for part in unicode.upper(unicode.fold_full(unicode.nfkd("{char}"))).chars {
     if unicode.category(part) is :nonspacing_mark { continue }
     letters.push(try Letter.of(try u8.of(Int(part))))
   }

@@ -29,6 +29,9 @@ test "every ASCII letter is kept, in order" (bytes: List<u8>) {
   }
 }
 
+// The owner counts ʻ and ʼ as punctuation, though Unicode has them as letters.
+const apostrophes: List<Int> = [0x2bb, 0x2bc]
+
 // Returns the code points that have one of these Unicode properties.
 fn codes_with(properties: [Str]) -> Set<Int> {
   var codes = Set<Int>()
@@ -48,7 +51,7 @@ test "no character of Unicode is left out if it's written with a letter" {
   for code in 0..=0x10ffff {
     char = Char.of(u32(code)) else continue
     sentence = parse("a{char}") catch _ { continue }
-    if sentence.letters.size > 1 { continue }
+    if sentence.letters.size > 1 or apostrophes.has(code) { continue }
     for part in unicode.nfkd("{char}").chars {
       expect not codes.has(Int(part)) or unicode.category(part).label.starts_with("M")
     }
@@ -59,6 +62,7 @@ test "every character of Unicode is carved, refused, or of a kind that's left ou
   set_time_limit(120s)
   silent = codes_with(["White_Space", "Punctuation", "Mn", "Default_Ignorable_Code_Point"])
     .union(codes_with(["ASCII"]).intersection(codes_with(["Symbol"])))
+    .union(Set.of(apostrophes))
   lone_accents = codes_with(["Modifier_Symbol"]).intersection(codes_with(["Diacritic"]))
   var dropped = List<Char>()
   for code in 0..=0x10ffff {
