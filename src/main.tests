@@ -1,14 +1,8 @@
 // These tests run the real main on a simulated machine.
 import server/scenarios { CommandResult, HostProcess, becomes_true, run_command, start_command }
+import ./play/helpers { expect_transcript, replies }
 
 fn with_tool(scene: fn()) { scenarios.run(main, autostart: false, scene) }
-
-// Plays these lines, and returns what was printed before the first prompt and after each one.
-fn replies(arguments: Str, lines: [Str]) -> List<Text> {
-  result = run_command(arguments, input: lines.join("\n"))
-  expect result.exit_code == 0 and result.stderr == ""
-  result.stdout.split_text("\n> ").map(reply => "{reply}")
-}
 
 // With this seed, the strips belong in the order 1 9 5 7 2 6 4 8 3.
 const general = "The general took the credit, but the mules carried the war."
@@ -271,25 +265,6 @@ test "Ctrl-C, Ctrl-D and Ctrl-Z leave from either prompt" with scenarios {
   })
 }
 
-// Plays a transcript, in which "> " marks what's typed. It leaves out the stone and its reading.
-fn expect_transcript(transcript: Str) { expect_transcript_after("--seed 1", "show", transcript) }
-
-// Does the same with these options, after one command whose reply it passes over.
-fn expect_transcript_after(options: Str, first: Str, transcript: Str) {
-  typed = transcript.lines().filter_map(line => line.strip_prefix("> "))
-  said = replies("{options} --ascii", [first] + typed)
-  var played = List<Text>()
-  for turn, line in typed {
-    played.push("> {line}")
-    for printed in said[turn + 2].lines() {
-      is_stone = ["+-", "|", "Reading:"].any(start => printed.starts_with(start))
-      if not is_stone and not printed.is_empty() { played.push(printed) }
-    }
-  }
-
-  expect played.join("\n") == transcript
-}
-
 test "every right pair, tied once in any order, restores the stone" with scenarios {
   with_tool(() => expect_transcript("""
     > tie 8 3
@@ -477,99 +452,83 @@ test "a hint brings along ties and right joins, link by link" with scenarios {
 
 test "a hint keeps right ties on a stone with twins, ahead of a pair that isn't tied"
     with scenarios {
-  with_tool(
-    () => expect_transcript_after(
-      "--seed 1127 --strips 18",
-      "show",
-      """
-        > tie 8 2
-          1   3   4   5   6   7   8 + 2   9  10  11  12  13  14  15  16  17  18
-        > tie 14 17
-          1   3   4   5   6   7   8 + 2   9  10  11  12  13  14 +17  15  16  18
-        > hint
-        Hint: strip 16 joins on to the right of strip 4.
-          1   3   4 =16   5   6   7   8 + 2   9  10  11  12  13  14 +17  15  18
-        > hint
-        Hint: strip 6 joins on to the right of strip 16.
-          1   3   4 =16 = 6   7   5   8 + 2   9  10  11  12  13  14 +17  15  18
-        > hint
-        Hint: strip 9 joins on to the right of strip 7.
-          1   3   4 =16 = 6   7 = 9   5   8 + 2  10  11  12  13  14 +17  15  18
-        """,
-    )
-  )
+  transcript = """
+    > tie 8 2
+      1   3   4   5   6   7   8 + 2   9  10  11  12  13  14  15  16  17  18
+    > tie 14 17
+      1   3   4   5   6   7   8 + 2   9  10  11  12  13  14 +17  15  16  18
+    > hint
+    Hint: strip 16 joins on to the right of strip 4.
+      1   3   4 =16   5   6   7   8 + 2   9  10  11  12  13  14 +17  15  18
+    > hint
+    Hint: strip 6 joins on to the right of strip 16.
+      1   3   4 =16 = 6   7   5   8 + 2   9  10  11  12  13  14 +17  15  18
+    > hint
+    Hint: strip 9 joins on to the right of strip 7.
+      1   3   4 =16 = 6   7 = 9   5   8 + 2  10  11  12  13  14 +17  15  18
+    """
+  with_tool(() => expect_transcript(transcript, "--seed 1127 --strips 18"))
 }
 
 test "a hint keeps a long right run, though a twin of its start has a =" with scenarios {
+  transcript = """
+    > hint
+    Hint: strip 2 joins on to the right of strip 17.
+      1   3   4   5   6   7   8   9  10  11  12  13  14  15  16  17 = 2
+    > tie 5 15 7 14 1 4 10 3
+      5 +15 + 7 +14 + 1 + 4 +10 + 3   6   8   9  11  12  13  16  17 = 2
+    > tie 9 8
+      5 +15 + 7 +14 + 1 + 4 +10 + 3   6   9 + 8  11  12  13  16  17 = 2
+    > hint
+    Hint: strip 9 joins on to the right of strip 3.
+      5 +15 + 7 +14 + 1 + 4 +10 + 3 = 9 + 8   6  11  12  13  16  17 = 2
+    """
   with_tool(
-    () => expect_transcript_after(
-      "--seed 1433 --strips 17",
-      "friend\nthe cat sat on the mat",
-      """
-        > hint
-        Hint: strip 2 joins on to the right of strip 17.
-          1   3   4   5   6   7   8   9  10  11  12  13  14  15  16  17 = 2
-        > tie 5 15 7 14 1 4 10 3
-          5 +15 + 7 +14 + 1 + 4 +10 + 3   6   8   9  11  12  13  16  17 = 2
-        > tie 9 8
-          5 +15 + 7 +14 + 1 + 4 +10 + 3   6   9 + 8  11  12  13  16  17 = 2
-        > hint
-        Hint: strip 9 joins on to the right of strip 3.
-          5 +15 + 7 +14 + 1 + 4 +10 + 3 = 9 + 8   6  11  12  13  16  17 = 2
-        """,
-    )
+    () => expect_transcript(transcript, "--seed 1433 --strips 17", friend: "the cat sat on the mat")
   )
 }
 
 test "a hint keeps a long right run beside a wrong tie" with scenarios {
+  transcript = """
+    > hint
+    Hint: strip 2 joins on to the right of strip 17.
+      1   3   4   5   6   7   8   9  10  11  12  13  14  15  16  17 = 2
+    > tie 5 15 7 14 1 4 10 3
+      5 +15 + 7 +14 + 1 + 4 +10 + 3   6   8   9  11  12  13  16  17 = 2
+    > tie 9 8
+      5 +15 + 7 +14 + 1 + 4 +10 + 3   6   9 + 8  11  12  13  16  17 = 2
+    > tie 6 11
+      5 +15 + 7 +14 + 1 + 4 +10 + 3   6 +11   9 + 8  12  13  16  17 = 2
+    > hint
+    Hint: strip 9 joins on to the right of strip 3.
+      5 +15 + 7 +14 + 1 + 4 +10 + 3 = 9 + 8  12   6 +11  13  16  17 = 2
+    """
   with_tool(
-    () => expect_transcript_after(
-      "--seed 1433 --strips 17",
-      "friend\nthe cat sat on the mat",
-      """
-        > hint
-        Hint: strip 2 joins on to the right of strip 17.
-          1   3   4   5   6   7   8   9  10  11  12  13  14  15  16  17 = 2
-        > tie 5 15 7 14 1 4 10 3
-          5 +15 + 7 +14 + 1 + 4 +10 + 3   6   8   9  11  12  13  16  17 = 2
-        > tie 9 8
-          5 +15 + 7 +14 + 1 + 4 +10 + 3   6   9 + 8  11  12  13  16  17 = 2
-        > tie 6 11
-          5 +15 + 7 +14 + 1 + 4 +10 + 3   6 +11   9 + 8  12  13  16  17 = 2
-        > hint
-        Hint: strip 9 joins on to the right of strip 3.
-          5 +15 + 7 +14 + 1 + 4 +10 + 3 = 9 + 8  12   6 +11  13  16  17 = 2
-        """,
-    )
+    () => expect_transcript(transcript, "--seed 1433 --strips 17", friend: "the cat sat on the mat")
   )
 }
 
 test "a hint keeps ties that only fit together in one way" with scenarios {
-  with_tool(
-    () => expect_transcript_after(
-      "--seed 1 --strips 11",
-      "friend\nabracadabra",
-      """
-        > tie 2 5
-          1   2 + 5   3   4   6   7   8   9  10  11
-        > tie 3 7 4
-          1   2 + 5   3 + 7 + 4   6   8   9  10  11
-        > tie 11 8
-          1   2 + 5   3 + 7 + 4   6   9  10  11 + 8
-        > tie 10 6 9
-          1   2 + 5   3 + 7 + 4  10 + 6 + 9  11 + 8
-        > hint
-        Hint: strip 1 joins on to the right of strip 5.
-          2 + 5 = 1   3 + 7 + 4  10 + 6 + 9  11 + 8
-        > hint
-        Hint: strip 11 joins on to the right of strip 4.
-          2 + 5 = 1   3 + 7 + 4 =11 + 8  10 + 6 + 9
-        Restored, in 4 moves with 2 hints!
-            abracadabra
-        Type new, friend or quit.
-        """,
-    )
-  )
+  transcript = """
+    > tie 2 5
+      1   2 + 5   3   4   6   7   8   9  10  11
+    > tie 3 7 4
+      1   2 + 5   3 + 7 + 4   6   8   9  10  11
+    > tie 11 8
+      1   2 + 5   3 + 7 + 4   6   9  10  11 + 8
+    > tie 10 6 9
+      1   2 + 5   3 + 7 + 4  10 + 6 + 9  11 + 8
+    > hint
+    Hint: strip 1 joins on to the right of strip 5.
+      2 + 5 = 1   3 + 7 + 4  10 + 6 + 9  11 + 8
+    > hint
+    Hint: strip 11 joins on to the right of strip 4.
+      2 + 5 = 1   3 + 7 + 4 =11 + 8  10 + 6 + 9
+    Restored, in 4 moves with 2 hints!
+        abracadabra
+    Type new, friend or quit.
+    """
+  with_tool(() => expect_transcript(transcript, "--seed 1 --strips 11", friend: "abracadabra"))
 }
 
 test "a hint doesn't cut up the only run that's tied" with scenarios {
@@ -731,8 +690,9 @@ test "undo draws the stone as it was, with the guesses as they are" with scenari
 
 test "going back from the friend's prompt loses no step, and a new stone has none" with scenarios {
   with_tool(() => {
-    fresh = each("new", "friend\nMeet me at noon.")
-    said = replies("--seed 1", ["swap 1 2", "swap 3 4", "friend\n", "undo", fresh, "undo", "show"])
+    fresh: List<Str> = each(["new"], ["friend", "Meet me at noon."])
+    going_back: List<Str> = ["swap 1 2", "swap 3 4", "friend", "", "undo"]
+    said = replies("--seed 1", going_back + fresh + ["undo", "show"])
     expect said[4] == said[1] and said[6] == "There's nothing to undo."
   })
 }
@@ -779,7 +739,8 @@ test "the help lists the commands" with scenarios {
 
 test "a new stone has no ties" with scenarios {
   with_tool(() => {
-    said = replies("--seed 1", ["hint", "tie 2 3", each("new", "friend\nMeet me at noon.")])
+    fresh: List<Str> = each(["new"], ["friend", "Meet me at noon."])
+    said = replies("--seed 1", ["hint", "tie 2 3"] + fresh)
     expect said[2].contains("=") and said[2].contains("+")
     expect not said[3].contains("=") and not said[3].contains("+")
   })
