@@ -1,8 +1,8 @@
 // These tests run the real main on a simulated machine.
-import server/scenarios { CommandResult, HostProcess, becomes_true, run_command, start_command }
+import server/scenarios { CommandResult, becomes_true, run_command, start_command }
 import ./play/helpers { expect_transcript, replies }
 
-fn with_tool(scene: fn()) { scenarios.run(main, autostart: false, scene) }
+pub fn with_tool(scene: fn()) { scenarios.run(main, autostart: false, scene) }
 
 // With this seed, the strips belong in the order 1 9 5 7 2 6 4 8 3.
 const general = "The general took the credit, but the mules carried the war."
@@ -82,186 +82,6 @@ test "it ends quietly with 141 once nobody reads its output" with scenarios {
     process.close_input()
     expect process.wait_for_exit(1s) == 141
     expect process.stderr() == ""
-  })
-}
-
-test "a friend's sentence stays hidden until the end" with scenarios {
-  with_tool(() => {
-    said = replies("", ["friend", "Meet me at the café, at noon!", "hint", "reveal"])
-    expect said[1].contains("A stone in 6 strips")
-    expect said[..3].all(reply => not reply.contains("Meet me"))
-    expect said[3].upper_ascii().contains("READING: MEETMEATTHECAFEATNOON\n")
-    expect said[3].contains("It said:\n    Meet me at the café, at noon!\n")
-  })
-}
-
-test "nothing that's printed depends on the worn letters, or on how a friend wrote" with scenarios {
-  with_tool(() => {
-    // The third letter wears away, on strip 1. It's guessed each way, and then erased.
-    guesses: List<Str> = ["fill 1 e", "fill 1 l", "fill 2 e", "fill 1 ?", "hint"]
-    turns = guesses + ["swap 1 2", "3 1", "3 3", "dance", "help", "hint", "hint", "hint", "reveal"]
-    one = replies("--seed 1 --strips 3", ["friend", "Meet me at noon."] + turns)
-    other = replies("--seed 1 --strips 3", ["friend", "Melt meat, noon!"] + turns)
-    expect one[..15] == other[..15] and one[14].contains("Reading: ME?TMEATNOON")
-    expect one[15].contains("Meet me at noon.") and other[15].contains("Melt meat, noon!")
-  })
-}
-
-test "a friend may try again, or go back to the puzzle as it was" with scenarios {
-  with_tool(() => {
-    said = replies("", ["hint", "show", "friend", "Meet at 9", "...", " ", "friend"])
-    expect said[3].contains("The mason can't carve \"9\".")
-    expect said[3].contains("That sentence has no letters.")
-    expect said[3].ends_with(said[2])
-  })
-}
-
-test "a symbol is refused by name, unless it's ASCII or spells letters" with scenarios {
-  with_tool(() => {
-    refused: List<(Str, Str)> = [
-      ("Send an 🆘 now", "🆘"),
-      ("🇭 🇪 🇱 🇱 🇴 there", "🇭"),
-      ("The top 🔟 hits", "🔟"),
-      ("⠓⠑⠇⠇⠕ there", "⠓"),
-      ("Happy birthday 🎂", "🎂"),
-      ("Save the £", "£"),
-    ]
-
-    (line, symbol) = refused[each(0..refused.size)]
-    salt = "¡Salt & pepper™ — for a few $ + “tips”…"
-    said = replies("--seed 1", ["friend", line, salt, "reveal", "show"])
-    expect said[1].lines()[1..3] == [
-      "sentence> The mason can't carve \"{symbol}\". Spell it with the letters A to Z.",
-      "sentence> A stone in 6 strips, with 2 worn letters.",
-    ]
-    expect said[2].contains("Reading: SaLTPEPPERTMFORAFEWTIpS\n\nIt said:\n    {salt}\n")
-  })
-}
-
-test "ordinary spellings are carved, but not œ" with scenarios {
-  with_tool(() => {
-    (line, reading) = each(("donʼt go", "DONTGO"), ("Hawaiʻi", "HAWAII"), ("STRAẞE", "STRASSE"))
-    said = replies("--seed 1", ["friend", line, "reveal", "friend", "cœur", "", "show"])
-    expect said[1].contains("sentence> A stone in 3 strips, with 1 worn letter.")
-    expect said[2].upper_ascii().contains("READING: {reading}\n")
-    expect said[2].contains("It said:\n    {line}\n")
-    expect said[3].contains("The mason can't carve \"œ\".") and said[3].ends_with(said[2])
-  })
-}
-
-test "a terminal doesn't echo the friend's sentence" with scenarios {
-  with_tool(() => {
-    process = start_command("", has_terminal: true)
-    process.type_text("friend\r")
-    expect becomes_true(1s, () => process.terminal_output().contains("sentence> "))
-    process.type_text("a secret\r")
-    expect becomes_true(1s, () => process.terminal_output().contains("again> "))
-    process.type_text("a secret\r")
-    expect becomes_true(1s, () => process.terminal_output().contains("A stone in 3 strips"))
-    expect not process.terminal_output().contains("secret")
-
-    process.type_text("reveal\r")
-    expect becomes_true(1s, () => process.terminal_output().contains("a secret"))
-  })
-}
-
-// Types the keys at a terminal, and returns all that it shows from then until the next prompt.
-fn press(process: HostProcess, keys: Str) -> Text {
-  start = process.terminal_output().size
-  process.type_text(keys)
-  expect becomes_true(1s, () => process.terminal_output()[start..].ends_with("> "))
-  process.terminal_output()[start..]
-}
-
-// Leaves out the codes that turn bracketed paste on and off, and the space around the text.
-fn visible(shown: Str) -> Text {
-  shown.replace("\u{1b}[?2004h", "").replace("\u{1b}[?2004l", "").replace("\r", "").trim()
-}
-
-fn start_at_terminal() -> HostProcess {
-  process = start_command("--seed 1", has_terminal: true)
-  expect becomes_true(1s, () => process.terminal_output().ends_with("> "))
-  process
-}
-
-test "a sentence that a stray key has garbled isn't carved" with scenarios {
-  with_tool(() => {
-    (garbled, meant, reading) = each(
-      ("\u{1b}Once upon a time\r", "Once upon a time\r", "READING: ONCEUPONATIME"),
-      ("the ox plws\u{1b}[D\u{1b}[Do\r", "the ox plows\r", "READING: THEOXPLOWS"),
-    )
-
-    process = start_at_terminal()
-    _ = press(process, "friend\r")
-    expect press(process, garbled).ends_with("again> ")
-    expect press(process, meant).contains("Those don't match. Start again.")
-    expect press(process, meant).ends_with("again> ")
-    expect press(process, meant).contains("A stone in")
-    expect press(process, "reveal\r").upper_ascii().contains(reading)
-  })
-}
-
-// What a friend may type, and the letters that arrive. There are none if it can't be carved.
-table Typing | keys: Str                                | letters: Str {
-  plain      | "the ox plows"                           | "THEOXPLOWS"
-  dressed    | "The ôx, plows."                         | "THEOXPLOWS"
-  corrected  | "the ox plw\u{7f}ows"                    | "THEOXPLOWS"
-  arrowed    | "the ox plws\u{1b}[D\u{1b}[Do"           | "THEOXPLWSO"
-  cut_short  | "the ox plow"                            | "THEOXPLOW"
-  digit      | "the 0x plows"                           | ""
-  no_letters | "?!"                                     | ""
-  two_lines  | "\u{1b}[200~the ox plows\ron\u{1b}[201~" | ""
-}
-
-test "a terminal carves a sentence just when it's typed twice with the same letters, unseen" (
-  typings: [Typing; 6],
-) with scenarios {
-  with_tool(() => {
-    process = start_at_terminal()
-    _ = press(process, "friend\r")
-    var first: Typing? = none
-    for typing in typings {
-      shown = press(process, "{typing.keys}\r")
-      expect not shown.contains(" pl")
-      earlier = first.take() else {
-        if typing.letters != "" { first = typing }
-        expect shown.ends_with(if first is none { "sentence> " } else { "again> " })
-        continue
-      }
-
-      if typing.letters != earlier.letters {
-        expect visible(shown) == "Those don't match. Start again.\nsentence>"
-        continue
-      }
-
-      expect shown.contains("A stone in")
-      revealed = press(process, "reveal\r")
-      expect revealed.upper_ascii().contains("READING: {earlier.letters}\r")
-      expect revealed.contains("The ôx, plows.") == (earlier is :dressed)
-      _ = press(process, "friend\r")
-    }
-  })
-}
-
-test "an empty line at either prompt goes back to the stone, with its steps" with scenarios {
-  with_tool(() => {
-    process = start_at_terminal()
-    dealt = press(process, "show\r")
-    moved = press(process, "swap 1 2\r")
-    _ = press(process, "friend\r")
-    if each(false, true) { expect press(process, "the ox\r").ends_with("again> ") }
-    expect visible(moved).ends_with(visible(press(process, each("\r", "  \r"))))
-    expect press(process, "undo\r") == dealt
-  })
-}
-
-test "Ctrl-C, Ctrl-D and Ctrl-Z leave from either prompt" with scenarios {
-  with_tool(() => {
-    process = start_at_terminal()
-    _ = press(process, "friend\r")
-    if each(false, true) { expect press(process, "the ox\r").ends_with("again> ") }
-    process.type_text(each("\u{3}", "\u{4}", "\u{1a}"))
-    expect process.wait_for_exit(1s) == 0
   })
 }
 
