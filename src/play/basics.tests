@@ -1,7 +1,7 @@
 // Playing a stone to its end, mistakes, and the commands that aren't about one stone.
 import server/scenarios
 import ../main { with_tool }
-import ./helpers { replies }
+import ./helpers { expect_transcript, replies }
 
 const general = "The general took the credit, but the mules carried the war."
 
@@ -17,6 +17,66 @@ test "the right order and the right guesses win, and only then is the sentence s
   })
 }
 
+test "a wrong guess isn't judged, and can be erased" with scenarios {
+  with_tool(() => expect_transcript("""
+    > 1 9 5 7 2 6 4 8 3
+      1   9   5   7   2   6   4   8   3
+    Reading: THEGENERALTO?KT?ECREDITBUTTH?MULESCARRIEDTHEWAR
+    > fill 5 h
+      1   9   5   7   2   6   4   8   3
+    Reading: THEGENERALTO?KThECREDITBUTTH?MULESCARRIEDTHEWAR
+    > fill 6 a
+      1   9   5   7   2   6   4   8   3
+    Reading: THEGENERALTOaKThECREDITBUTTH?MULESCARRIEDTHEWAR
+    > fill 8 e
+      1   9   5   7   2   6   4   8   3
+    Reading: THEGENERALTOaKThECREDITBUTTHeMULESCARRIEDTHEWAR
+    > fill 6 ?
+      1   9   5   7   2   6   4   8   3
+    Reading: THEGENERALTO?KThECREDITBUTTHeMULESCARRIEDTHEWAR
+    > fill 6 o
+      1   9   5   7   2   6   4   8   3
+    Reading: THEGENERALTOoKThECREDITBUTTHeMULESCARRIEDTHEWAR
+    Restored, in 1 move with 0 hints!
+        The general took the credit, but the mules carried the war.
+    Type new, friend or quit.
+    """))
+}
+
+test "identical strips may trade places, though one is worn" with scenarios {
+  transcript = """
+    > 2 3 1
+      2   3   1
+    Reading: ABACD?
+    > hint
+    No strips are left to join. Only a worn letter is missing or wrong.
+      2   3   1
+    Reading: ABACD?
+    > fill 1 c
+      2   3   1
+    Reading: ABACDc
+    Restored, in 1 move with 0 hints!
+        aba cdc
+    Type new, friend or quit.
+    """
+  with_tool(() => expect_transcript(transcript, "--seed 1 --strips 3", friend: "aba cdc"))
+}
+
+test "a gap in the last line doesn't stop a win" with scenarios {
+  transcript = """
+    > fill 2 a
+      1   2   3
+    Reading: AaBDCCE
+    > move 3 before 1
+      3   1   2
+    Reading: aBACDCE
+    Restored, in 1 move with 0 hints!
+        aba cdc e
+    Type new, friend or quit.
+    """
+  with_tool(() => expect_transcript(transcript, "--seed 1 --strips 3", friend: "aba cdc e"))
+}
+
 test "a mistake is explained, and changes nothing" with scenarios {
   with_tool(() => {
     said = replies("--seed 1", ["show", "dance", "swap 1 10", "2 3 2", "fill 1 a", "show"])
@@ -27,6 +87,45 @@ test "a mistake is explained, and changes nothing" with scenarios {
       "Strip 1 has no worn letter.",
     ]
     expect said[6] == said[1]
+  })
+}
+
+test "a mistyped command is answered with its right form, and isn't a step" with scenarios {
+  with_tool(() => expect_transcript("""
+    > dance
+    I don't know that one. Type help for the commands.
+    > 3
+    List two or more strips to join, as in: 3 7 2
+    > swap 3
+    Name two strips to swap, as in: swap 3 7
+    > move 3 onto 2
+    Say which strips go before or after which, as in: move 3 7 before 2
+    > fill 5 é
+    Name a strip and a letter from A to Z, or ? to erase, as in: fill 3 e
+    > fill 1 a
+    Strip 1 has no worn letter.
+    > swap 0 1
+    There's no strip 0.
+    > move 2 after 2
+    You named strip 2 twice.
+    > undo
+    There's nothing to undo.
+    > show
+      1   2   3   4   5   6   7   8   9
+    Reading: TEAEENGRHETT??OLKCRTTUDBITEC?EUSMHLARDWHITEERRA
+    """))
+}
+
+test "commands ignore case and commas, and show, help and quit have short forms" with scenarios {
+  with_tool(() => {
+    typed: List<Str> = ["JOIN 3, 7", "Move 9,8 BEFORE 1", "Fill 5 H", "", "?", "q", "reveal"]
+    said = replies("--seed 1 --ascii", typed)
+    expect said[1].starts_with("\n  1   2   3   7   4   5   6   8   9\n")
+    expect said[2].starts_with("\n  9   8   1   2   3   7   4   5   6\n")
+    expect said[3].ends_with("Reading: HRTEAGEEN?hOTLKCTEETRTTIUDBUSMEHLA?CRERDWEHITAR\n")
+    expect said[4] == said[3]
+    expect said[5].starts_with("AS THE OX PLOWS") and said[0].starts_with(said[5])
+    expect said[6..] == [""]
   })
 }
 

@@ -66,3 +66,28 @@ test "ordinary spellings are carved, but not œ" with scenarios {
     expect said[3].contains("The mason can't carve \"œ\".") and said[3].ends_with(said[2])
   })
 }
+
+test "each refusal says why, one letter makes a stone, and input may end at the prompt"
+    with scenarios {
+  with_tool(() => {
+    sentences: List<Str> = ["?!", "ox\u{1b}[2J", "Meet at 9", "I"]
+    said = replies("--seed 1 --ascii", ["friend"] + sentences + ["fill 1 i", "friend"])
+    asking = "Friend, type a sentence. It won't be shown. An empty line goes back."
+    expect said[1] == """
+      {asking}
+      sentence> That sentence has no letters.
+      sentence> That isn't plain text.
+      sentence> The mason can't carve "9". Spell it with the letters A to Z.
+      sentence> A stone in 1 strip, with 1 worn letter.
+
+        1
+      +---+
+      |[?]|
+      +---+
+      Reading: ?
+
+      """
+    expect said[2].contains("Reading: i\n\nRestored, in 0 moves with 0 hints!\n    I\n")
+    expect said[3..] == ["{asking}\nsentence> \n"]
+  })
+}

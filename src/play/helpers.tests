@@ -13,7 +13,8 @@ pub fn replies(arguments: Str, lines: [Str]) -> List<Text> {
 }
 
 // Plays a transcript, in which "> " marks what's typed, on the first stone or else on one that's
-// made of a friend's sentence. It leaves out the stone and its reading.
+// made of a friend's sentence. It leaves out the stone, and its reading too if the transcript has
+// none.
 pub fn expect_transcript(transcript: Str, options: Str = "--seed 1", friend: Str? = none) {
   opening: List<Str> = if friend is some(sentence) { ["friend", sentence] } else { [] }
   typed = transcript.lines().filter_map(line => line.strip_prefix("> "))
@@ -23,8 +24,9 @@ pub fn expect_transcript(transcript: Str, options: Str = "--seed 1", friend: Str
   for turn, line in typed {
     played.push("> {line}")
     for printed in said[first_reply + turn].lines() {
-      is_stone = ["+-", "|", "Reading:"].any(start => printed.starts_with(start))
-      if not is_stone and not printed.is_empty() { played.push(printed) }
+      if printed.is_empty() or printed.starts_with("+-") or printed.starts_with("|") { continue }
+      if printed.starts_with("Reading:") and not transcript.contains("Reading:") { continue }
+      played.push(printed)
     }
   }
 

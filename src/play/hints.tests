@@ -171,3 +171,52 @@ test "a hint doesn't cut up the only run that's tied" with scenarios {
     expect not said[4].contains("It cut")
   })
 }
+
+test "hints put the strips in order, give no worn letter, and then aren't counted" with scenarios {
+  with_tool(() => expect_transcript("""
+    > hint
+    Hint: strip 9 joins on to the right of strip 1.
+      1 = 9   2   3   4   5   6   7   8
+    Reading: THEAEENGRTT??OLKECRETTUDBIT?EUSMHLCARRDWHITEERA
+    > hint
+    Hint: strip 5 joins on to the right of strip 9.
+      1 = 9 = 5   2   3   4   6   7   8
+    Reading: THEEAENGRTT?OLK?ECREDTTUBIT?EUMHLSCARRIDWHTEERA
+    > hint
+    Hint: strip 7 joins on to the right of strip 5.
+      1 = 9 = 5 = 7   2   3   4   6   8
+    Reading: THEGEAENRT?OLKT?ECREDITTUBT?UMHLESCARRIEDWHTERA
+    > hint
+    Hint: strip 6 joins on to the right of strip 2.
+      1 = 9 = 5 = 7   2 = 6   3   4   8
+    Reading: THEGENAERTOL?KT?ECREDITBTUT?MHULESCARRIEDTWHERA
+    > hint
+    Hint: strip 4 joins on to the right of strip 6.
+      1 = 9 = 5 = 7   2 = 6 = 4   8   3
+    Reading: THEGENERALTO?KT?ECREDITBUTTH?MULESCARRIEDTHEWAR
+    > hint
+    No strips are left to join. Only a worn letter is missing or wrong.
+      1 = 9 = 5 = 7   2 = 6 = 4   8   3
+    Reading: THEGENERALTO?KT?ECREDITBUTTH?MULESCARRIEDTHEWAR
+    > hint
+    No strips are left to join. Only a worn letter is missing or wrong.
+      1 = 9 = 5 = 7   2 = 6 = 4   8   3
+    Reading: THEGENERALTO?KT?ECREDITBUTTH?MULESCARRIEDTHEWAR
+    > hint
+    No strips are left to join. Only a worn letter is missing or wrong.
+      1 = 9 = 5 = 7   2 = 6 = 4   8   3
+    Reading: THEGENERALTO?KT?ECREDITBUTTH?MULESCARRIEDTHEWAR
+    > fill 5 h
+      1 = 9 = 5 = 7   2 = 6 = 4   8   3
+    Reading: THEGENERALTO?KThECREDITBUTTH?MULESCARRIEDTHEWAR
+    > fill 6 o
+      1 = 9 = 5 = 7   2 = 6 = 4   8   3
+    Reading: THEGENERALTOoKThECREDITBUTTH?MULESCARRIEDTHEWAR
+    > fill 8 e
+      1 = 9 = 5 = 7   2 = 6 = 4   8   3
+    Reading: THEGENERALTOoKThECREDITBUTTHeMULESCARRIEDTHEWAR
+    Restored, in 0 moves with 5 hints!
+        The general took the credit, but the mules carried the war.
+    Type new, friend or quit.
+    """))
+}
