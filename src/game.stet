@@ -2,7 +2,7 @@
 part secrecy
 
 import ./command { Action, Scope }
-import ./hint { Hint, Hints, has_joins }
+import ./hint { Hint, Hints }
 import ./order { Join, Order, Side, are_distinct, are_runs_swapped, is_moved, joins_of }
 import ./picture { Style }
 import ./pieces { NamedTwice, Pieces, Ties }
@@ -25,10 +25,10 @@ pub type Game {
 }
   claim @dealt.size() == @puzzle.stone.width() and @hints.are_for(@puzzle.stone)
   // Tied strips stand side by side, in their order.
-  claim has_joins(@puzzle.order, @hints.given) and has_joins(@puzzle.order, @ties)
+  claim @puzzle.order.has_joins(@hints.given) and @puzzle.order.has_joins(@ties)
   claim every tie in @ties { not @hints.given.has(tie) }
   claim every earlier in @past {
-    earlier.order.size() == @dealt.size() and has_joins(earlier.order, earlier.ties)
+    earlier.order.size() == @dealt.size() and earlier.order.has_joins(earlier.ties)
   }
   // The stone never changes, and nor does a strip's number.
   claim every method {
@@ -258,7 +258,7 @@ fn Game.untie(edit self, scope: Scope) {
 // A hint may have come since the step, and its = is never cut.
 fn Game.undo(edit self) {
   earlier = @past.last() else fail Refusal.nothing_to_undo
-  if not has_joins(earlier.order, @hints.given) { fail Refusal.would_part_hint }
+  if not earlier.order.has_joins(@hints.given) { fail Refusal.would_part_hint }
   @puzzle.arrange(earlier.order)
   @ties = earlier.ties.filter(tie => not @hints.given.has(tie))
   @move_count = earlier.move_count
@@ -348,7 +348,7 @@ spec fn Game.allows(self, action: Action) -> Bool {
     :move(group, _, anchor) => @is_list_of_pieces(group)
       and @has_strip(anchor)
       and every number in group { @are_different_pieces(number, anchor) }
-    :undo => @past.last() is some(earlier) and has_joins(earlier.order, @hints.given)
+    :undo => @past.last() is some(earlier) and earlier.order.has_joins(@hints.given)
     :fill(number, _) =>
       @has_strip(number) and @puzzle.stone.worn_lines[@strip_numbered(number)] is not none
     :hint | :reveal => true

@@ -14,7 +14,7 @@ import ./stone { Stone, Strip }
 
 // The joins that hints have tied on one stone, and the solution that the latest one came from.
 pub type Hints { pub readonly given: List<Join>, pub readonly solution: Order }
-  claim has_joins(@solution, @given) and are_distinct(@given)
+  claim @solution.has_joins(@given) and are_distinct(@given)
   // Each hint makes another of the solution's joins, so hints alone put the strips in order.
   claim @given.size < @solution.size()
 
@@ -27,10 +27,10 @@ pub fn Hints.new(width: Width) -> Hints { Hints { given: [], solution: orders.or
 // player's ties that this parts is cut.
 pub fn Hints.give(edit self, edit puzzle: Puzzle, edit ties: List<Join>) -> Hint? {
   proved require @are_for(puzzle.stone),
-    has_joins(puzzle.order, @given),
-    has_joins(puzzle.order, ties)
+    puzzle.order.has_joins(@given),
+    puzzle.order.has_joins(ties)
   claim never panics
-  claim @are_for(puzzle.stone) and has_joins(puzzle.order, @given) and has_joins(puzzle.order, ties)
+  claim @are_for(puzzle.stone) and puzzle.order.has_joins(@given) and puzzle.order.has_joins(ties)
   claim (result is none) == (old puzzle).is_arranged()
   claim if result is none {
     identical(puzzle, old puzzle) and identical(self, old self) and ties == old ties
@@ -64,7 +64,7 @@ pub fn Hints.give(edit self, edit puzzle: Puzzle, edit ties: List<Join>) -> Hint
     twins_are_of_a_kind(puzzle.stone, goal, kinds)
   }
 
-  prove if can_all_stand(puzzle.stone, @given + ties) { has_joins(closest, ties) }
+  prove if can_all_stand(puzzle.stone, @given + ties) { closest.has_joins(ties) }
   solution = closest.strips
   prove every column, strip in solution { puzzle.stone.are_twins(strip, column) }
   proof some_join_is_missing(puzzle, solution)
@@ -83,13 +83,13 @@ pub fn Hints.give(edit self, edit puzzle: Puzzle, edit ties: List<Join>) -> Hint
 
   puzzle.move(group, :after, join.left)
   proof group_moves_whole((old puzzle).order, puzzle.order, closest, group, join)
-  prove has_joins(puzzle.order, @given + [join])
+  prove puzzle.order.has_joins(@given + [join])
   prove not @given.has(join)
-  prove are_distinct(@given + [join]) and has_joins(closest, @given + [join])
-  proof joins_are_fewer_than_strips(closest, @given + [join])
+  prove are_distinct(@given + [join]) and closest.has_joins(@given + [join])
+  proof orders.joins_are_fewer_than_strips(closest, @given + [join])
   @solution = closest
   @given.push(join)
-  prove if has_joins(@solution, ties) { has_joins(puzzle.order, ties) }
+  prove if @solution.has_joins(ties) { puzzle.order.has_joins(ties) }
   ties.retain(tie => puzzle.order.are_joined(tie.left, tie.right))
   Hint { join, cuts: tied.filter(tie => not ties.has(tie)) }
 }
@@ -97,10 +97,10 @@ pub fn Hints.give(edit self, edit puzzle: Puzzle, edit ties: List<Join>) -> Hint
 // Keeps every tie if some solution does. Otherwise it keeps every earlier hint, as the last did.
 fn Hints.next_solution(self, table: Order, kinds: [Strip], ties: [Join]) -> Order {
   proved require kinds.size == table.size(), is_solution(@solution, kinds)
-  proved require has_joins(table, @given), has_joins(table, ties)
-  claim is_solution(result, kinds) and has_joins(result, @given)
+  proved require table.has_joins(@given), table.has_joins(ties)
+  claim is_solution(result, kinds) and result.has_joins(@given)
   claim every goal: Order {
-    if solves(goal, kinds, @given + ties) { has_joins(result, ties) }
+    if solves(goal, kinds, @given + ties) { result.has_joins(ties) }
   }
 
   all_ties = @given + ties
@@ -112,11 +112,11 @@ fn Hints.next_solution(self, table: Order, kinds: [Strip], ties: [Join]) -> Orde
 
 // Goes by the table alone if that keeps the joins. Otherwise it works from `start`, which has them.
 fn closest_keeping(joins: [Join], table: Order, kinds: [Strip], start: Order) -> Order {
-  proved require kinds.size == table.size(), is_solution(start, kinds), has_joins(start, joins)
-  claim is_solution(result, kinds) and has_joins(result, joins)
+  proved require kinds.size == table.size(), is_solution(start, kinds), start.has_joins(joins)
+  claim is_solution(result, kinds) and result.has_joins(joins)
 
   closest = closest_solution(table, kinds, orders.original(table.size()), keeping: [])
-  if has_joins(closest, joins) { return closest }
+  if closest.has_joins(joins) { return closest }
   closest_solution(table, kinds, start, keeping: joins)
 }
 
@@ -126,10 +126,6 @@ pub spec fn Hints.are_for(self, stone: Stone) -> Bool { is_unbroken(stone, @solu
 spec fn is_unbroken(stone: Stone, order: Order) -> Bool {
   order.size() == stone.width()
     and every column, strip in order.strips { stone.are_twins(strip, column) }
-}
-
-pub fn has_joins(order: Order, joins: [Join]) -> Bool {
-  joins.all(join => order.are_joined(join.left, join.right))
 }
 
 // The two strips, or twins of theirs, stood side by side in the unbroken stone.
@@ -167,9 +163,9 @@ fn kinds_of(stone: Stone) -> List<Strip> {
 // Finds a place in the stone for each run of strips on the table, the longest runs first. It passes
 // over a place only if that would leave no solution with the joins that it has to keep.
 fn closest_solution(table: Order, kinds: [Strip], start: Order, keeping: [Join]) -> Order {
-  proved require kinds.size == table.size(), is_solution(start, kinds), has_joins(start, keeping)
+  proved require kinds.size == table.size(), is_solution(start, kinds), start.has_joins(keeping)
   claim never panics
-  claim is_solution(result, kinds) and has_joins(result, keeping)
+  claim is_solution(result, kinds) and result.has_joins(keeping)
 
   width = table.size()
   var solution = start, settled = Set<Strip>()
@@ -226,7 +222,7 @@ fn find_runs(
 fn choose_gap(table: Order, solution: [Strip], kinds: [Strip]) -> Size {
   proved require kinds.size == table.size(),
     solution.size == table.size(),
-    not has_every_join(table, solution)
+    not table.has_in_a_row(solution)
   claim never panics
   claim 1 <= result < solution.size and not table.are_joined(solution[result - 1], solution[result])
 
@@ -299,10 +295,6 @@ fn count_pairs(kinds: [Strip], pair: [Strip]) -> Int {
   count
 }
 
-spec fn has_every_join(table: Order, strips: [Strip]) -> Bool {
-  every at in 1..strips.size { table.are_joined(strips[at - 1], strips[at]) }
-}
-
 proof fn twins_are_of_a_kind(stone: Stone, solution: Order, kinds: [Strip]) {
   require is_unbroken(stone, solution), kinds == kinds_of(stone)
 
@@ -320,26 +312,16 @@ proof fn some_join_is_missing(puzzle: Puzzle, solution: [Strip]) {
     0 <= strip < solution.size and puzzle.stone.are_twins(strip, column)
   }
 
-  claim if has_every_join(puzzle.order, solution) { puzzle.is_arranged() }
+  claim if puzzle.order.has_in_a_row(solution) { puzzle.is_arranged() }
 
-  if has_every_join(puzzle.order, solution) {
-    joins_make_a_run(puzzle.order, solution, solution.size - 1)
+  if puzzle.order.has_in_a_row(solution) {
+    orders.joins_make_a_run(puzzle.order, solution, solution.size - 1)
     prove every column, strip in solution { puzzle.order.strips[column] == strip } by {
-      joins_make_a_run(puzzle.order, solution, column)
+      orders.joins_make_a_run(puzzle.order, solution, column)
     }
 
     twins_in_place_are_arranged(puzzle)
   }
-}
-
-proof fn joins_make_a_run(table: Order, strips: [Strip], at: Size) {
-  require at < strips.size,
-    every strip in strips { 0 <= strip < table.size() },
-    has_every_join(table, strips)
-
-  claim table.column_of(strips[at]) == table.column_of(strips[0]) + at
-
-  if at > 0 { joins_make_a_run(table, strips, at - 1) }
 }
 
 // The group stands on the table from this strip on, and doesn't end in one of the solution's joins.
@@ -388,20 +370,6 @@ proof fn group_moves_whole(was: Order, now: Order, solution: Order, group: [Stri
       orders.bystanders_stay_joined(was, now, group, :after, join.left, left, right)
     }
   }
-}
-
-proof fn joins_are_fewer_than_strips(order: Order, joins: [Join]) {
-  require order.size() > 0, are_distinct(joins)
-  require every join in joins { order.are_joined(join.left, join.right) }
-
-  claim joins.size < order.size()
-
-  pigeonhole_in_range(
-    joins,
-    join => if join.right < order.size() { order.column_of(join.right) } else { 0 },
-    1,
-    order.size(),
-  )
 }
 
 // The strips' kinds are all that a hint takes from the stone, and they only say which are twins.

@@ -150,8 +150,8 @@ test "with no twins, a hint cuts only wrong ties and undoes no right join, howev
       var after = copy before, ties = copy tied, hints = Hints(5)
       given = hints.give(edit after, edit ties) else panic("the strips are out of order")
       expect given.cuts.all(cut => cut.right != cut.left + 1)
-      expect has_joins(after.order, tied.filter(tie => not given.cuts.has(tie)))
-      expect has_joins(after.order, joins_of(strips).filter(join => join.right == join.left + 1))
+      expect after.order.has_joins(tied.filter(tie => not given.cuts.has(tie)))
+      expect after.order.has_joins(joins_of(strips).filter(join => join.right == join.left + 1))
     }
   }
 }
@@ -201,7 +201,7 @@ test "hints alone finish a small stone with twins, however it's tied" {
     for tied in all_ties(order_of(strips)) {
       var puzzle = puzzle_of(text, strips), ties = copy tied, hints = Hints(text.size)
       for _ in 1..text.size { _ = hints.give(edit puzzle, edit ties) }
-      expect puzzle.is_won() and has_joins(puzzle.order, ties + hints.given)
+      expect puzzle.is_won() and puzzle.order.has_joins(ties + hints.given)
     }
   }
 }
@@ -232,8 +232,8 @@ fn stone_with_twins(width: Width, edit rng: Rng) -> Stone {
 // Follows the rule word by word, by striking solutions off a list of them all. It returns those
 // that a hint may go by.
 fn modeled_solutions(all: [Order], table: Order, given: [Join], ties: [Join]) -> List<Order> {
-  var left = all.filter(solution => has_joins(solution, given + ties))
-  if left.is_empty() { left = all.filter(solution => has_joins(solution, given)) }
+  var left = all.filter(solution => solution.has_joins(given + ties))
+  if left.is_empty() { left = all.filter(solution => solution.has_joins(given)) }
   var placed = Set<Strip>()
   for length in reverse 2..=table.size() {
     starts = List.filled_by(table.size() - length + 1, start => start)
@@ -268,8 +268,8 @@ test "a hint goes by a solution with every tie, or else every =, and the longest
       allowed = modeled_solutions(all, table, hints.given, tied)
       var ties = copy tied
       given = hints.give(edit puzzle, edit ties) else continue
-      expect allowed.has(hints.solution) and has_joins(hints.solution, [given.join])
-      expect given.cuts.all(cut => not has_joins(hints.solution, [cut]))
+      expect allowed.has(hints.solution) and hints.solution.has_joins([given.join])
+      expect given.cuts.all(cut => not hints.solution.has_joins([cut]))
     }
   }
 }

@@ -1,4 +1,6 @@
 // The strips on the table, from left to right, and the ways to move them.
+part proofs/order
+
 import ./stone { Strip }
 
 pub type Order { pub readonly strips: List<Strip> }
@@ -34,6 +36,16 @@ pub fn Order.column_of(self, strip: Strip) -> Size {
 // Returns true if `right` stands directly to the right of `left`.
 pub fn Order.are_joined(self, left: Strip, right: Strip) -> Bool {
   any column in 1..@size() { @strips[column - 1] == left and @strips[column] == right }
+}
+
+// Returns true if each of these pairs stands side by side, wherever that is.
+pub fn Order.has_joins(self, joins: [Join]) -> Bool {
+  joins.all(join => @are_joined(join.left, join.right))
+}
+
+// The strips stand one after another, in the order that they're listed.
+pub spec fn Order.has_in_a_row(self, strips: [Strip]) -> Bool {
+  every at in 1..strips.size { @are_joined(strips[at - 1], strips[at]) }
 }
 
 // Returns the strip in this column, with the one on its left.
@@ -160,53 +172,6 @@ pub spec fn are_runs_swapped(was: Order, now: Order, a: Run, b: Run) -> Bool {
 // The group stands next to the anchor as it's listed, and the other strips have kept their order.
 pub spec fn is_moved(was: Order, now: Order, group: [Strip], side: Side, anchor: Strip) -> Bool {
   stands_beside(now, group, side, anchor) and others_keep_order(was, now, group)
-}
-
-// Setting a group down beside the anchor parts no two other strips.
-pub proof fn bystanders_stay_joined(
-  was: Order,
-  now: Order,
-  group: [Strip],
-  side: Side,
-  anchor: Strip,
-  left: Strip,
-  right: Strip,
-) {
-  require is_moved(was, now, group, side, anchor), was.are_joined(left, right)
-  require anchor != if side is :after { left } else { right }
-  require not group.has(left), not group.has(right)
-
-  claim now.are_joined(left, right)
-
-  // If one of the group came between them, one of them would be the anchor or in the group too.
-  if side is :after {
-    spec next = now.strips[now.column_of(left) + 1]
-    prove now.column_of(next) == now.column_of(left) + 1
-    if group.find(next) is some(at) {
-      prove at == 0 or now.distance(group[at - 1], :after, anchor) == at
-    }
-  } else {
-    spec previous = now.strips[now.column_of(right) - 1]
-    prove now.column_of(previous) == now.column_of(right) - 1
-    if group.find(previous) is some(at) {
-      prove at == group.size - 1
-        or now.distance(group[at + 1], :before, anchor) == group.size - at - 1
-    }
-  }
-}
-
-// Nor does it part two that follow one another in the group.
-pub proof fn group_is_joined(
-  was: Order,
-  now: Order,
-  group: [Strip],
-  side: Side,
-  anchor: Strip,
-  at: Size,
-) {
-  require is_moved(was, now, group, side, anchor), 1 <= at < group.size
-
-  claim now.are_joined(group[at - 1], group[at])
 }
 
 spec fn stands_beside(order: Order, group: [Strip], side: Side, anchor: Strip) -> Bool {

@@ -17,12 +17,12 @@ fn solution_with(
   claim if result is some(found) { solves(found, kinds, joins) }
 
   // With no strip fixed, it never misses one.
-  spec is_free = fixed.is_empty() and has_joins(table, joins)
+  spec is_free = fixed.is_empty() and table.has_joins(joins)
   claim every goal: Order {
     if is_free and solves(goal, kinds, joins) { result is not none }
   }
 
-  if has_joins(start, joins) { return start }
+  if start.has_joins(joins) { return start }
 
   // Each draft is a solution that has the joins of the settled strips.
   pieces = Pieces { table, ties: Ties { by_player: joins } }
@@ -56,7 +56,7 @@ fn solution_with(
     if piece.size == 1 or piece.any(each => settled.has(each)) { continue }
 
     prove every goal: Order {
-      if is_free and solves(goal, kinds, joins) { has_every_join(goal, piece) }
+      if is_free and solves(goal, kinds, joins) { goal.has_in_a_row(piece) }
     }
 
     tried = with_piece(drafts, piece, kinds, settled)
@@ -76,7 +76,7 @@ fn solution_with(
     drafts = one_of_each(tried, settled)
   }
 
-  drafts.first_where(draft => has_joins(draft, joins))
+  drafts.first_where(draft => draft.has_joins(joins))
 }
 
 // Puts the piece in each place that each draft has for it.
@@ -84,14 +84,14 @@ fn with_piece(drafts: [Order], piece: [Strip], kinds: [Strip], settled: [Strip])
   proved require every draft in drafts { is_solution(draft, kinds) }
   proved require is_new_piece(piece, kinds, settled)
   claim never panics
-  claim every tried in result { is_solution(tried, kinds) and has_every_join(tried, piece) }
+  claim every tried in result { is_solution(tried, kinds) and tried.has_in_a_row(piece) }
   claim every tried in result {
     any draft in drafts { leaves_in_place(draft, tried, settled) }
   }
 
   claim every goal: Order {
     if is_solution(goal, kinds)
-        and has_every_join(goal, piece)
+        and goal.has_in_a_row(piece)
         and has_one_like(drafts, goal, settled) {
       has_one_like(result, goal, settled + piece)
     }
@@ -108,14 +108,12 @@ fn placings(draft: Order, piece: [Strip], kinds: [Strip], settled: [Strip]) -> L
   claim never panics
   claim every tried in result {
     is_solution(tried, kinds)
-      and has_every_join(tried, piece)
+      and tried.has_in_a_row(piece)
       and leaves_in_place(draft, tried, settled)
   }
 
   claim every goal: Order {
-    if is_solution(goal, kinds)
-        and has_every_join(goal, piece)
-        and are_alike(draft, goal, settled) {
+    if is_solution(goal, kinds) and goal.has_in_a_row(piece) and are_alike(draft, goal, settled) {
       has_one_like(result, goal, settled + piece)
     }
   } by {

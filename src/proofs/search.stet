@@ -71,7 +71,7 @@ proof fn piece_has_room(
   settled: [Strip],
 ) {
   require is_solution(draft, kinds), is_new_piece(piece, kinds, settled)
-  require is_solution(goal, kinds), has_every_join(goal, piece), are_alike(draft, goal, settled)
+  require is_solution(goal, kinds), goal.has_in_a_row(piece), are_alike(draft, goal, settled)
 
   spec home = goal.column_of(piece[0])
   claim has_room(draft, piece, home, kinds, settled)
@@ -80,9 +80,9 @@ proof fn piece_has_room(
   }
 
   pigeonhole_in_range(piece, strip => strip, 0, goal.size())
-  joins_make_a_run(goal, piece, piece.size - 1)
+  orders.joins_make_a_run(goal, piece, piece.size - 1)
   prove every at, strip in piece { goal.strips[home + at] == strip } by {
-    joins_make_a_run(goal, piece, at)
+    orders.joins_make_a_run(goal, piece, at)
   }
 
   prove every tried: Order {
@@ -123,7 +123,7 @@ proof fn settling_keeps_joins(
 ) {
   require every join in joins { settled.has(join.left) == settled.has(join.right) }
   require has_settled_joins(was, joins, settled), leaves_in_place(was, now, settled)
-  require is_piece_of(piece, joins), has_every_join(now, piece)
+  require is_piece_of(piece, joins), now.has_in_a_row(piece)
 
   claim has_settled_joins(now, joins, settled + piece)
 }
@@ -141,7 +141,7 @@ spec fn is_piece_of(piece: [Strip], joins: [Join]) -> Bool {
 proof fn piece_follows_joins(pieces: Pieces, piece: [Strip]) {
   spec joins = pieces.ties.by_player
 
-  require has_joins(pieces.table, joins),
+  require pieces.table.has_joins(joins),
     pieces.ties.by_hint.is_empty(),
     pieces.is_of_whole_pieces(piece)
   require every at in 1..piece.size {
