@@ -7,6 +7,7 @@ import ./order { Join, Order, Side, are_distinct, are_runs_swapped, is_moved, jo
 import ./picture { Style }
 import ./pieces { NamedTwice, Pieces, Ties }
 import ./puzzle { Puzzle }
+import ./solutions { can_all_stand, is_solution }
 import ./stone { Strip }
 
 // All that an undo puts back. Guesses and hints are left as they are.
@@ -23,7 +24,7 @@ pub type Game {
   past: List<Snapshot> = [],
   is_revealed: Bool = false,
 }
-  claim @dealt.size() == @puzzle.stone.width() and @hints.are_for(@puzzle.stone)
+  claim @dealt.size() == @puzzle.stone.width() and is_solution(@puzzle.stone, @hints.solution)
   // Tied strips stand side by side, in their order.
   claim @puzzle.order.has_joins(@hints.given) and @puzzle.order.has_joins(@ties)
   claim every tie in @ties { not @hints.given.has(tie) }
@@ -111,7 +112,7 @@ pub fn Game.act(edit self, action: Action) -> Text? {
   }
 
   // Twins or not, a hint cuts nothing while one solution has every tie.
-  claim if action is :hint and hint.can_all_stand(old @puzzle.stone, old @hints.given + old @ties) {
+  claim if action is :hint and can_all_stand(old @puzzle.stone, old @hints.given + old @ties) {
     @ties == old @ties
   }
 

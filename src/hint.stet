@@ -1,15 +1,13 @@
 // A hint joins two strips that belong together and that the player hasn't joined.
 //
-// Twins give a stone several solutions, and a join is only right or wrong in one of them. So a hint
-// first finds a solution that the player is close to, and then makes a join of that one. That
-// solution has every earlier hint's join, since those are tied for good, and the player's ties too
-// if any solution does.
-part search, proofs/hint, proofs/search
+// It's a join of one solution, which src/solutions.stet chooses. This module picks the join, and
+// moves the strips to make it.
+part proofs/hint
 
 import ./layout { Width }
 import ./order as orders { Join, Order, are_distinct, is_moved, joins_of }
-import ./pieces { Pieces, Ties }
 import ./puzzle { Puzzle, twins_in_place_are_arranged }
+import ./solutions { can_all_stand, is_solution }
 import ./stone { Stone, Strip }
 
 // The joins that hints have tied on one stone, and the solution that the latest one came from.
@@ -26,11 +24,13 @@ pub fn Hints.new(width: Width) -> Hints { Hints { given: [], solution: orders.or
 // Makes one join and ties it, or returns none if the strips need no more moving. Any of the
 // player's ties that this parts is cut.
 pub fn Hints.give(edit self, edit puzzle: Puzzle, edit ties: List<Join>) -> Hint? {
-  proved require @are_for(puzzle.stone),
+  proved require is_solution(puzzle.stone, @solution),
     puzzle.order.has_joins(@given),
     puzzle.order.has_joins(ties)
   claim never panics
-  claim @are_for(puzzle.stone) and puzzle.order.has_joins(@given) and puzzle.order.has_joins(ties)
+  claim is_solution(puzzle.stone, @solution)
+    and puzzle.order.has_joins(@given)
+    and puzzle.order.has_joins(ties)
   claim (result is none) == (old puzzle).is_arranged()
   claim if result is none {
     identical(puzzle, old puzzle) and identical(self, old self) and ties == old ties
@@ -55,15 +55,8 @@ pub fn Hints.give(edit self, edit puzzle: Puzzle, edit ties: List<Join>) -> Hint
 
   if puzzle.is_arranged() { return none }
 
-  kinds = kinds_of(puzzle.stone)
-  proof twins_are_of_a_kind(puzzle.stone, @solution, kinds)
-  closest = @next_solution(puzzle.order, kinds, ties)
-  prove every goal: Order {
-    if is_unbroken(puzzle.stone, goal) { is_solution(goal, kinds) }
-  } by {
-    twins_are_of_a_kind(puzzle.stone, goal, kinds)
-  }
-
+  kinds = solutions.kinds_of(puzzle.stone)
+  closest = solutions.choose(puzzle.order, kinds, @solution, @given, ties)
   prove if can_all_stand(puzzle.stone, @given + ties) { closest.has_joins(ties) }
   solution = closest.strips
   prove every column, strip in solution { puzzle.stone.are_twins(strip, column) }
@@ -94,127 +87,11 @@ pub fn Hints.give(edit self, edit puzzle: Puzzle, edit ties: List<Join>) -> Hint
   Hint { join, cuts: tied.filter(tie => not ties.has(tie)) }
 }
 
-// Keeps every tie if some solution does. Otherwise it keeps every earlier hint, as the last did.
-fn Hints.next_solution(self, table: Order, kinds: [Strip], ties: [Join]) -> Order {
-  proved require kinds.size == table.size(), is_solution(@solution, kinds)
-  proved require table.has_joins(@given), table.has_joins(ties)
-  claim is_solution(result, kinds) and result.has_joins(@given)
-  claim every goal: Order {
-    if solves(goal, kinds, @given + ties) { result.has_joins(ties) }
-  }
-
-  all_ties = @given + ties
-  match solution_with(all_ties, table, kinds, @solution, fixed: []) {
-    some(start) => closest_keeping(all_ties, table, kinds, start)
-    none => closest_keeping(@given, table, kinds, @solution)
-  }
-}
-
-// Goes by the table alone if that keeps the joins. Otherwise it works from `start`, which has them.
-fn closest_keeping(joins: [Join], table: Order, kinds: [Strip], start: Order) -> Order {
-  proved require kinds.size == table.size(), is_solution(start, kinds), start.has_joins(joins)
-  claim is_solution(result, kinds) and result.has_joins(joins)
-
-  closest = closest_solution(table, kinds, orders.original(table.size()), keeping: [])
-  if closest.has_joins(joins) { return closest }
-  closest_solution(table, kinds, start, keeping: joins)
-}
-
-pub spec fn Hints.are_for(self, stone: Stone) -> Bool { is_unbroken(stone, @solution) }
-
-// The order is a solution: the unbroken stone, with twins free to trade places.
-spec fn is_unbroken(stone: Stone, order: Order) -> Bool {
-  order.size() == stone.width()
-    and every column, strip in order.strips { stone.are_twins(strip, column) }
-}
-
 // The two strips, or twins of theirs, stood side by side in the unbroken stone.
 pub spec fn belong_together(stone: Stone, join: Join) -> Bool {
   join.left < stone.width() and join.right < stone.width() and any column in 1..stone.width() {
     stone.are_twins(join.left, column - 1) and stone.are_twins(join.right, column)
   }
-}
-
-// Some solution has all of the ties.
-pub spec fn can_all_stand(stone: Stone, ties: [Join]) -> Bool {
-  any solution: Order {
-    is_unbroken(stone, solution) and every tie in ties { solution.are_joined(tie.left, tie.right) }
-  }
-}
-
-// Returns each strip's kind, which is the first of its twins.
-fn kinds_of(stone: Stone) -> List<Strip> {
-  claim result.size == stone.width()
-  claim every strip, kind in result { kind < stone.width() and stone.are_twins(strip, kind) }
-  claim every strip, kind in result {
-    every earlier in 0..kind { not stone.are_twins(strip, earlier) }
-  }
-
-  var kinds = List<Strip>()
-  for strip in 0..stone.width() {
-    var kind = 0
-    while not stone.are_twins(strip, kind) { kind += 1 }
-    kinds.push(kind)
-  }
-
-  kinds
-}
-
-// Finds a place in the stone for each run of strips on the table, the longest runs first. It passes
-// over a place only if that would leave no solution with the joins that it has to keep.
-fn closest_solution(table: Order, kinds: [Strip], start: Order, keeping: [Join]) -> Order {
-  proved require kinds.size == table.size(), is_solution(start, kinds), start.has_joins(keeping)
-  claim never panics
-  claim is_solution(result, kinds) and result.has_joins(keeping)
-
-  width = table.size()
-  var solution = start, settled = Set<Strip>()
-  for length in reverse 2..width + 1 {
-    for home in 0..width - length + 1 {
-      rivals = solution.strips[home..home + length]
-      if rivals.any(strip => settled.has(strip)) { continue }
-      for run in find_runs(table, kinds, kinds[home..home + length], settled) {
-        tried = with_run_at(solution, run, home, kinds) else continue
-        solution =
-          solution_with(keeping, table, kinds, tried, fixed: settled.keys() + run) else continue
-        settled.extend(run)
-        break
-      }
-    }
-  }
-
-  solution
-}
-
-spec fn is_solution(order: Order, kinds: [Strip]) -> Bool {
-  order.strips.size == kinds.size
-    and every column, strip in order.strips { strip < kinds.size and kinds[strip] == kinds[column] }
-}
-
-// Finds neighbors on the table that are of the wanted kinds and aren't settled yet. They're listed
-// by strip and not by column, so that moving a run doesn't change which one is picked.
-fn find_runs(
-  table: Order,
-  kinds: [Strip],
-  wanted: [Strip],
-  settled: Set<Strip>,
-) -> List<List<Strip>> {
-  claim every run in result {
-    run.size == wanted.size
-      and every at, strip in run { strip < kinds.size and kinds[strip] == wanted[at] }
-  }
-
-  var runs = List<List<Strip>>()
-  for first in 0..table.size() {
-    start = table.column_of(first)
-    if start + wanted.size > table.size() { continue }
-    run = table.strips[start..start + wanted.size]
-    if every at, strip in run { kinds[strip] == wanted[at] and not settled.has(strip) } {
-      runs.push(run)
-    }
-  }
-
-  runs
 }
 
 // Returns a column of the solution whose strip isn't yet joined to the one on its left. If it can,
@@ -295,27 +172,10 @@ fn count_pairs(kinds: [Strip], pair: [Strip]) -> Int {
   count
 }
 
-proof fn twins_are_of_a_kind(stone: Stone, solution: Order, kinds: [Strip]) {
-  require is_unbroken(stone, solution), kinds == kinds_of(stone)
-
-  claim is_solution(solution, kinds)
-
-  prove every column, strip in solution.strips { kinds[strip] == kinds[column] } by {
-    prove stone.are_twins(strip, kinds[column]) and stone.are_twins(column, kinds[strip])
-  }
-}
-
 // Each of the solution's joins that was on the table still is.
 pub spec fn keeps_joins_of(solution: Order, was: Order, now: Order) -> Bool {
   every column in 1..solution.size() {
     (left, right) = (solution.strips[column - 1], solution.strips[column])
     not was.are_joined(left, right) or now.are_joined(left, right)
   }
-}
-
-// The strips' kinds are all that a hint takes from the stone, and they only say which are twins.
-pub proof fn kinds_go_by_twins(a: Stone, b: Stone) {
-  require a.has_same_twins_as(b)
-
-  claim identical(kinds_of(a), kinds_of(b))
 }

@@ -2,24 +2,18 @@
 //
 // With twins, a piece may fit in several places, and the first may leave no room for another piece.
 // So this tries them all, a piece at a time.
-part of hint
+part of solutions
 
 // The joins are some of the table's. The fixed strips stay where they are in `start`.
-fn solution_with(
-  joins: [Join],
-  table: Order,
-  kinds: [Strip],
-  start: Order,
-  fixed: [Strip],
-) -> Order? {
-  proved require kinds.size == table.size(), is_solution(start, kinds)
+fn fit_ties(joins: [Join], table: Order, kinds: [Strip], start: Order, fixed: [Strip]) -> Order? {
+  proved require kinds.size == table.size(), fits_kinds(start, kinds)
   claim never panics
-  claim if result is some(found) { solves(found, kinds, joins) }
+  claim if result is some(found) { fits_with_ties(found, kinds, joins) }
 
   // With no strip fixed, it never misses one.
   spec is_free = fixed.is_empty() and table.has_joins(joins)
   claim every goal: Order {
-    if is_free and solves(goal, kinds, joins) { result is not none }
+    if is_free and fits_with_ties(goal, kinds, joins) { result is not none }
   }
 
   if start.has_joins(joins) { return start }
@@ -42,7 +36,7 @@ fn solution_with(
 
     // No solution is missed, since some draft always leaves the same columns free as it does.
     invariant every goal: Order {
-      if is_free and solves(goal, kinds, joins) { has_one_like(drafts, goal, settled) }
+      if is_free and fits_with_ties(goal, kinds, joins) { has_one_like(drafts, goal, settled) }
     }
 
     piece = pieces.piece_of(strip)
@@ -56,7 +50,7 @@ fn solution_with(
     if piece.size == 1 or piece.any(each => settled.has(each)) { continue }
 
     prove every goal: Order {
-      if is_free and solves(goal, kinds, joins) { goal.has_in_a_row(piece) }
+      if is_free and fits_with_ties(goal, kinds, joins) { goal.has_in_a_row(piece) }
     }
 
     tried = with_piece(drafts, piece, kinds, settled)
@@ -70,7 +64,7 @@ fn solution_with(
 
     settled += piece
     prove every goal: Order {
-      if is_free and solves(goal, kinds, joins) { has_one_like(tried, goal, settled) }
+      if is_free and fits_with_ties(goal, kinds, joins) { has_one_like(tried, goal, settled) }
     }
 
     drafts = one_of_each(tried, settled)
@@ -81,16 +75,16 @@ fn solution_with(
 
 // Puts the piece in each place that each draft has for it.
 fn with_piece(drafts: [Order], piece: [Strip], kinds: [Strip], settled: [Strip]) -> List<Order> {
-  proved require every draft in drafts { is_solution(draft, kinds) }
+  proved require every draft in drafts { fits_kinds(draft, kinds) }
   proved require is_new_piece(piece, kinds, settled)
   claim never panics
-  claim every tried in result { is_solution(tried, kinds) and tried.has_in_a_row(piece) }
+  claim every tried in result { fits_kinds(tried, kinds) and tried.has_in_a_row(piece) }
   claim every tried in result {
     any draft in drafts { leaves_in_place(draft, tried, settled) }
   }
 
   claim every goal: Order {
-    if is_solution(goal, kinds)
+    if fits_kinds(goal, kinds)
         and goal.has_in_a_row(piece)
         and has_one_like(drafts, goal, settled) {
       has_one_like(result, goal, settled + piece)
@@ -104,16 +98,16 @@ fn with_piece(drafts: [Order], piece: [Strip], kinds: [Strip], settled: [Strip])
 }
 
 fn placings(draft: Order, piece: [Strip], kinds: [Strip], settled: [Strip]) -> List<Order> {
-  proved require is_solution(draft, kinds), is_new_piece(piece, kinds, settled)
+  proved require fits_kinds(draft, kinds), is_new_piece(piece, kinds, settled)
   claim never panics
   claim every tried in result {
-    is_solution(tried, kinds)
+    fits_kinds(tried, kinds)
       and tried.has_in_a_row(piece)
       and leaves_in_place(draft, tried, settled)
   }
 
   claim every goal: Order {
-    if is_solution(goal, kinds) and goal.has_in_a_row(piece) and are_alike(draft, goal, settled) {
+    if fits_kinds(goal, kinds) and goal.has_in_a_row(piece) and are_alike(draft, goal, settled) {
       has_one_like(result, goal, settled + piece)
     }
   } by {
@@ -149,11 +143,11 @@ fn one_of_each(drafts: [Order], settled: [Strip]) -> List<Order> {
 
 // The run's strips trade places with those in the columns from `home` on, if those are their twins.
 fn with_run_at(start: Order, run: [Strip], home: Size, kinds: [Strip]) -> Order? {
-  proved require is_solution(start, kinds), home + run.size <= kinds.size
+  proved require fits_kinds(start, kinds), home + run.size <= kinds.size
   proved require every strip in run { strip < kinds.size }
   claim never panics
   claim (result is not none) == every at, strip in run { kinds[strip] == kinds[home + at] }
-  claim if result is some(solution) { is_solution(solution, kinds) }
+  claim if result is some(solution) { fits_kinds(solution, kinds) }
   claim if result is some(solution) and are_distinct(run) { is_placed(start, solution, run, home) }
 
   if any at, strip in run { kinds[strip] != kinds[home + at] } { return none }

@@ -51,7 +51,7 @@ pub proof fn hints_keep_the_secret(a: Game, b: Game) {
 
   unfold Game.act
   unfold Hints.give
-  hint.kinds_go_by_twins(a.puzzle.stone, b.puzzle.stone)
+  solutions.kinds_go_by_twins(a.puzzle.stone, b.puzzle.stone)
 }
 
 spec fn differ_only_in_secret(a: Game, b: Game) -> Bool {

@@ -1,5 +1,5 @@
 // The terms and lemmas behind the rule that the search misses no solution.
-part of hint
+part of solutions
 
 // The run stands from `home` on, and no strip has moved but its own and those that stood there.
 spec fn is_placed(was: Order, now: Order, run: [Strip], home: Size) -> Bool {
@@ -9,10 +9,6 @@ spec fn is_placed(was: Order, now: Order, run: [Strip], home: Size) -> Bool {
     and every column, strip in was.strips {
       home <= column < home + run.size or run.has(strip) or now.strips[column] == strip
     }
-}
-
-spec fn solves(order: Order, kinds: [Strip], joins: [Join]) -> Bool {
-  is_solution(order, kinds) and every join in joins { order.are_joined(join.left, join.right) }
 }
 
 spec fn is_new_piece(piece: [Strip], kinds: [Strip], settled: [Strip]) -> Bool {
@@ -70,8 +66,8 @@ proof fn piece_has_room(
   kinds: [Strip],
   settled: [Strip],
 ) {
-  require is_solution(draft, kinds), is_new_piece(piece, kinds, settled)
-  require is_solution(goal, kinds), goal.has_in_a_row(piece), are_alike(draft, goal, settled)
+  require fits_kinds(draft, kinds), is_new_piece(piece, kinds, settled)
+  require fits_kinds(goal, kinds), goal.has_in_a_row(piece), are_alike(draft, goal, settled)
 
   spec home = goal.column_of(piece[0])
   claim has_room(draft, piece, home, kinds, settled)
