@@ -2,34 +2,36 @@
 part secrecy
 
 import ./command { Action, Scope }
-import ./hint { Hint, Hints }
+import ./hint { Hint }
 import ./order { Join, Order, Side, are_distinct, are_runs_swapped, is_moved, joins_of }
 import ./picture { Style }
-import ./pieces { NamedTwice, Pieces, Ties }
+import ./pieces { NamedTwice, Pieces }
 import ./puzzle { Puzzle }
-import ./solutions { can_all_stand, is_solution }
+import ./solutions { can_all_stand }
 import ./stone { Strip }
+import ./ties { Ties }
 
 // All that an undo puts back. Guesses and hints are left as they are.
-data Snapshot { order: Order, ties: List<Join>, move_count: Size }
+data Snapshot { order: Order, player_ties: List<Join>, move_count: Size }
 
 pub type Game {
   puzzle: Puzzle,
   dealt: Order,
-  hints: Hints,
-  // The player's own ties, which show as +. A hint's are in `hints`, and show as =.
-  ties: List<Join> = [],
+  ties: Ties = Ties {},
+  // The solution that the latest hint went by, which the next one may start from.
+  solution: Order,
   move_count: Size = 0,
   // How things stood before each step that hasn't been taken back, with the latest last.
   past: List<Snapshot> = [],
   is_revealed: Bool = false,
 }
-  claim @dealt.size() == @puzzle.stone.width() and is_solution(@puzzle.stone, @hints.solution)
+  claim @dealt.size() == @puzzle.stone.width()
+  claim hint.are_on_course(@ties.by_hint, @solution, @puzzle.stone)
   // Tied strips stand side by side, in their order.
-  claim @puzzle.order.has_joins(@hints.given) and @puzzle.order.has_joins(@ties)
-  claim every tie in @ties { not @hints.given.has(tie) }
+  claim @ties.hold_in(@puzzle.order)
+  claim every tie in @ties.by_player { not @ties.by_hint.has(tie) }
   claim every earlier in @past {
-    earlier.order.size() == @dealt.size() and earlier.order.has_joins(earlier.ties)
+    earlier.order.size() == @dealt.size() and earlier.order.has_joins(earlier.player_ties)
   }
   // The stone never changes, and nor does a strip's number.
   claim every method {
@@ -62,7 +64,7 @@ pub fn Refusal.message(self) -> Text {
 pub fn Game.new(take puzzle: Puzzle) -> Game {
   claim identical(result.puzzle, old puzzle) and result.is_over() == (old puzzle).is_won()
 
-  Game { dealt: puzzle.order, hints: Hints(puzzle.stone.width()), puzzle }
+  Game { dealt: puzzle.order, solution: order.original(puzzle.stone.width()), puzzle }
 }
 
 pub fn Game.is_over(self) -> Bool { @is_revealed or @puzzle.is_won() }
@@ -78,14 +80,14 @@ pub fn Game.show(self, style: Style) -> List<Text> {
   claim if @is_revealed or @puzzle.is_won() {
     result.has("    {@puzzle.stone.sentence.text}")
   } else {
-    result == picture.draw(@puzzle, @dealt, @all_ties(), style)
+    result == picture.draw(@puzzle, @dealt, @ties, style)
   }
 
-  lines = picture.draw(@puzzle, @dealt, @all_ties(), style)
+  lines = picture.draw(@puzzle, @dealt, @ties, style)
   if not @is_over() { return lines }
 
   moves = @move_count.with_noun("move", "moves")
-  hints = @hints.given.size.with_noun("hint", "hints")
+  hints = @ties.by_hint.size.with_noun("hint", "hints")
   verdict = if @is_revealed { "It said:" } else { "Restored, in {moves} with {hints}!" }
   lines + ["", verdict, "    {@puzzle.stone.sentence.text}", "", "Type new, friend or quit."]
 }
@@ -99,8 +101,10 @@ pub fn Game.act(edit self, action: Action) -> Text? {
   claim if succeeds { is_remembered(action, old self, self) }
   claim if succeeds { @is_revealed == (action is :reveal) }
   claim if action is not (:fill(_, _) | :reveal) { @puzzle.guesses == old @puzzle.guesses }
-  claim if action is not (:hint | :reveal) { @hints == old @hints }
-  claim if action is not (:tie(_, _) | :untie(_) | :undo | :hint | :reveal) { @ties == old @ties }
+  claim if action is not (:hint | :reveal) { @has_same_hints_as(old self) }
+  claim if action is not (:tie(_, _) | :untie(_) | :undo | :hint | :reveal) {
+    @ties.by_player == old @ties.by_player
+  }
 
   // With no twins, a hint undoes no right join, and so cuts only wrong ties.
   claim if action is :hint and @puzzle.stone.has_no_twins() {
@@ -112,8 +116,8 @@ pub fn Game.act(edit self, action: Action) -> Text? {
   }
 
   // Twins or not, a hint cuts nothing while one solution has every tie.
-  claim if action is :hint and can_all_stand(old @puzzle.stone, old @hints.given + old @ties) {
-    @ties == old @ties
+  claim if action is :hint and can_all_stand(old @puzzle.stone, old @ties) {
+    @ties.by_player == old @ties.by_player
   }
 
   claim if succeeds and action is not :undo {
@@ -122,7 +126,7 @@ pub fn Game.act(edit self, action: Action) -> Text? {
   }
 
   if @is_over() { fail Refusal.over }
-  before = Snapshot { order: @puzzle.order, ties: @ties, move_count: @move_count }
+  before = Snapshot { order: @puzzle.order, player_ties: @ties.by_player, move_count: @move_count }
   match action {
     :join(first, rest) => _ = @join([first] + rest)
     :tie(first, rest) => @tie([first] + rest)
@@ -138,8 +142,8 @@ pub fn Game.act(edit self, action: Action) -> Text? {
     :hint => return @give_hint()
     :reveal => {
       @puzzle.restore()
-      @hints = Hints(@dealt.size())
-      @ties.clear()
+      @ties = Ties {}
+      @solution = order.original(@dealt.size())
       @is_revealed = true
     }
   }
@@ -199,7 +203,7 @@ fn Game.tie(edit self, numbers: [Int]) {
   claim if fails { identical(self, old self) }
 
   joins = joins_of(@join(numbers))
-  @ties += joins.filter(join => not @all_ties().has(join))
+  @ties.by_player += joins.filter(join => not @ties.has(join))
 }
 
 fn Game.swap(edit self, a: Int, b: Int) {
@@ -225,15 +229,16 @@ fn Game.move(edit self, group: [Int], side: Side, anchor: Int) {
 
 fn Game.untie(edit self, scope: Scope) {
   claim never panics
-  claim succeeds == (old @ties).any(tie => (old self).is_in_scope(tie, scope))
+  claim succeeds == (old @ties.by_player).any(tie => (old self).is_in_scope(tie, scope))
   claim if fails { identical(self, old self) }
-  claim @ties == (old @ties).filter(tie => not (old self).is_in_scope(tie, scope))
+  claim @ties.by_player
+    == (old @ties.by_player).filter(tie => not (old self).is_in_scope(tie, scope))
   claim identical(@puzzle, old @puzzle)
-    and identical(@hints, old @hints)
+    and @has_same_hints_as(old self)
     and @move_count == old @move_count
     and @is_revealed == old @is_revealed
 
-  prove every tie in @ties { tie.left != tie.right } by {
+  prove every tie in @ties.by_player { tie.left != tie.right } by {
     prove @puzzle.order.column_of(tie.left) + 1 == @puzzle.order.column_of(tie.right)
   }
 
@@ -244,30 +249,30 @@ fn Game.untie(edit self, scope: Scope) {
     :all => @dealt.strips
   }
 
-  prove every tie in @ties {
+  prove every tie in @ties.by_player {
     @is_in_scope(tie, scope) == (strips.has(tie.left) and strips.has(tie.right))
   } by {
     prove @puzzle.order.column_of(tie.left) + 1 == @puzzle.order.column_of(tie.right)
     prove @pieces().is_tied_at(@puzzle.order.column_of(tie.right))
   }
 
-  kept = @ties.filter(tie => not (strips.has(tie.left) and strips.has(tie.right)))
-  if kept.size == @ties.size { fail Refusal.nothing_to_cut }
-  @ties = kept
+  kept = @ties.by_player.filter(tie => not (strips.has(tie.left) and strips.has(tie.right)))
+  if kept.size == @ties.by_player.size { fail Refusal.nothing_to_cut }
+  @ties.by_player = kept
 }
 
 // A hint may have come since the step, and its = is never cut.
 fn Game.undo(edit self) {
   earlier = @past.last() else fail Refusal.nothing_to_undo
-  if not earlier.order.has_joins(@hints.given) { fail Refusal.would_part_hint }
+  if not earlier.order.has_joins(@ties.by_hint) { fail Refusal.would_part_hint }
   @puzzle.arrange(earlier.order)
-  @ties = earlier.ties.filter(tie => not @hints.given.has(tie))
+  @ties.by_player = earlier.player_ties.filter(tie => not @ties.by_hint.has(tie))
   @move_count = earlier.move_count
   _ = @past.pop()
 }
 
 fn Game.give_hint(edit self) -> Text {
-  given = @hints.give(edit @puzzle, edit @ties)
+  given = hint.give(edit @puzzle, edit @ties, edit @solution)
     else return "No strips are left to join. Only a worn letter is missing or wrong."
 
   describe(given, @dealt)
@@ -294,9 +299,7 @@ fn numbers_of(join: Join, dealt: Order) -> (Int, Int) {
   (picture.number(dealt, join.left), picture.number(dealt, join.right))
 }
 
-fn Game.all_ties(self) -> Ties { Ties { by_player: @ties, by_hint: @hints.given } }
-
-fn Game.pieces(self) -> Pieces { Pieces { table: @puzzle.order, ties: @all_ties() } }
+fn Game.pieces(self) -> Pieces { Pieces { table: @puzzle.order, ties: @ties } }
 
 fn Game.expand(self, named: [Strip]) -> List<Strip> {
   proved require every strip in named { strip < @dealt.size() }
@@ -308,7 +311,7 @@ fn Game.named_twice(self, strip: Strip) -> Refusal {
   proved require strip < @dealt.size()
   claim never panics
 
-  :piece_named_twice(picture.label(@pieces().piece_of(strip), @dealt, @all_ties()))
+  :piece_named_twice(picture.label(@pieces().piece_of(strip), @dealt, @ties))
 }
 
 fn Game.find_strip(self, number: Int) -> Strip {
@@ -344,12 +347,12 @@ fn Game.find_strips(self, numbers: [Int]) -> List<Strip> {
 spec fn Game.allows(self, action: Action) -> Bool {
   not @is_revealed and not @puzzle.is_won() and match action {
     :join(first, rest) | :tie(first, rest) => @is_list_of_pieces([first] + rest)
-    :untie(scope) => @ties.any(tie => @is_in_scope(tie, scope))
+    :untie(scope) => @ties.by_player.any(tie => @is_in_scope(tie, scope))
     :swap(a, b) => @are_different_pieces(a, b)
     :move(group, _, anchor) => @is_list_of_pieces(group)
       and @has_strip(anchor)
       and every number in group { @are_different_pieces(number, anchor) }
-    :undo => @past.last() is some(earlier) and earlier.order.has_joins(@hints.given)
+    :undo => @past.last() is some(earlier) and earlier.order.has_joins(@ties.by_hint)
     :fill(number, _) =>
       @has_strip(number) and @puzzle.stone.worn_lines[@strip_numbered(number)] is not none
     :hint | :reveal => true
@@ -363,14 +366,14 @@ spec fn is_carried_out(action: Action, was: Game, now: Game) -> Bool {
     :tie(first, rest) => {
       strips = was.strips_listed([first] + rest)
       is_lined_up(was.puzzle.order, now.puzzle.order, strips) and every join: Join {
-        now.all_ties().has(join)
-          == (was.all_ties().has(join) or any at in 1..strips.size {
+        now.ties.has(join)
+          == (was.ties.has(join) or any at in 1..strips.size {
             join.left == strips[at - 1] and join.right == strips[at]
           })
       }
     }
     :untie(scope) => identical(now.puzzle, was.puzzle)
-      and now.ties == was.ties.filter(tie => not was.is_in_scope(tie, scope))
+      and now.ties.by_player == was.ties.by_player.filter(tie => not was.is_in_scope(tie, scope))
     :swap(a, b) => are_runs_swapped(
       was.puzzle.order,
       now.puzzle.order,
@@ -386,17 +389,18 @@ spec fn is_carried_out(action: Action, was: Game, now: Game) -> Bool {
     )
     :undo => was.past.last() is some(earlier)
       and identical(now.puzzle.order, earlier.order)
-      and now.ties == earlier.ties.filter(tie => not was.hints.given.has(tie))
+      and now.ties.by_player == earlier.player_ties.filter(tie => not was.ties.by_hint.has(tie))
       and now.move_count == earlier.move_count
     :fill(number, guess) => identical(now.puzzle.order, was.puzzle.order)
       and now.puzzle.guesses == was.puzzle.guesses.with_item_at(was.strip_numbered(number), guess)
     :hint if was.puzzle.is_arranged() => identical(now, was)
-    :hint => now.hints.given.last() is some(join)
-      and now.hints.given == was.hints.given + [join]
+    :hint => now.ties.by_hint.last() is some(join)
+      and now.ties.by_hint == was.ties.by_hint + [join]
       and hint.belong_together(was.puzzle.stone, join)
       and not was.puzzle.order.are_joined(join.left, join.right)
-      and now.ties == was.ties.filter(tie => now.puzzle.order.are_joined(tie.left, tie.right))
-    :reveal => now.puzzle.looks_unbroken() and now.hints.given.is_empty() and now.ties.is_empty()
+      and now.ties.by_player
+        == was.ties.by_player.filter(tie => now.puzzle.order.are_joined(tie.left, tie.right))
+    :reveal => now.puzzle.looks_unbroken() and now.ties.all().is_empty()
   }
 }
 
@@ -408,7 +412,7 @@ spec fn is_remembered(action: Action, was: Game, now: Game) -> Bool {
     else => now.past.last() is some(earlier)
       and identical(now.past[..now.past.size - 1], was.past)
       and identical(earlier.order, was.puzzle.order)
-      and earlier.ties == was.ties
+      and earlier.player_ties == was.ties.by_player
       and earlier.move_count == was.move_count
   }
 }
@@ -420,10 +424,14 @@ spec fn is_lined_up(was: Order, now: Order, strips: [Strip]) -> Bool {
 
 spec fn only_moved(was: Game, now: Game) -> Bool {
   now.puzzle.guesses == was.puzzle.guesses
-    and identical(now.hints, was.hints)
-    and now.ties == was.ties
+    and now.has_same_hints_as(was)
+    and now.ties.by_player == was.ties.by_player
     and now.move_count == was.move_count + 1
     and now.is_revealed == was.is_revealed
+}
+
+spec fn Game.has_same_hints_as(self, other: Game) -> Bool {
+  @ties.by_hint == other.ties.by_hint and identical(@solution, other.solution)
 }
 
 spec fn Game.strips_listed(self, numbers: [Int]) -> [Strip] {

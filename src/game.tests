@@ -295,7 +295,7 @@ test "after any ties and hints on a stone full of twins, the player can win by h
     _ = game.act(if rng.chance(0.3) { :hint } else { tie }) catch _ { none }
   }
 
-  numbers = game.hints.solution.strips.map(strip => picture.number(game.dealt, strip))
+  numbers = game.solution.strips.map(strip => picture.number(game.dealt, strip))
   var actions: List<Action> = [:untie(:all), :join(numbers[0], numbers[1..])]
   for strip in 0..width {
     letter = game.puzzle.stone.worn_letter(strip) else continue

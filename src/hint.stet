@@ -4,87 +4,85 @@
 // moves the strips to make it.
 part proofs/hint
 
-import ./layout { Width }
 import ./order as orders { Join, Order, are_distinct, is_moved, joins_of }
 import ./puzzle { Puzzle, twins_in_place_are_arranged }
 import ./solutions { can_all_stand, is_solution }
 import ./stone { Stone, Strip }
-
-// The joins that hints have tied on one stone, and the solution that the latest one came from.
-pub type Hints { pub readonly given: List<Join>, pub readonly solution: Order }
-  claim @solution.has_joins(@given) and are_distinct(@given)
-  // Each hint makes another of the solution's joins, so hints alone put the strips in order.
-  claim @given.size < @solution.size()
+import ./ties { Ties }
 
 // The cuts are the player's ties that had to go, from left to right as they stood.
 pub data Hint { join: Join, cuts: List<Join> }
 
-pub fn Hints.new(width: Width) -> Hints { Hints { given: [], solution: orders.original(width) } }
-
 // Makes one join and ties it, or returns none if the strips need no more moving. Any of the
-// player's ties that this parts is cut.
-pub fn Hints.give(edit self, edit puzzle: Puzzle, edit ties: List<Join>) -> Hint? {
-  proved require is_solution(puzzle.stone, @solution),
-    puzzle.order.has_joins(@given),
-    puzzle.order.has_joins(ties)
+// player's ties that this parts is cut. `solution` is the one that the latest hint went by.
+pub fn give(edit puzzle: Puzzle, edit ties: Ties, edit solution: Order) -> Hint? {
+  proved require ties.hold_in(puzzle.order), are_on_course(ties.by_hint, solution, puzzle.stone)
   claim never panics
-  claim is_solution(puzzle.stone, @solution)
-    and puzzle.order.has_joins(@given)
-    and puzzle.order.has_joins(ties)
+  claim ties.hold_in(puzzle.order) and are_on_course(ties.by_hint, solution, puzzle.stone)
   claim (result is none) == (old puzzle).is_arranged()
   claim if result is none {
-    identical(puzzle, old puzzle) and identical(self, old self) and ties == old ties
+    identical(puzzle, old puzzle)
+      and identical(ties, old ties)
+      and identical(solution, old solution)
   }
 
   claim if result is some(Hint { join, .. }) {
-    not (old puzzle).order.are_joined(join.left, join.right) and @given == old @given + [join]
+    not (old puzzle).order.are_joined(join.left, join.right)
+      and ties.by_hint == (old ties).by_hint + [join]
   }
 
   claim if result is some(Hint { join, .. }) { belong_together((old puzzle).stone, join) }
   claim identical(puzzle.stone, (old puzzle).stone) and puzzle.guesses == (old puzzle).guesses
 
   // It reports just the ties that it cuts, and parts none of its solution's joins.
-  claim ties == (old ties).filter(tie => puzzle.order.are_joined(tie.left, tie.right))
+  claim ties.by_player
+    == (old ties).by_player.filter(tie => puzzle.order.are_joined(tie.left, tie.right))
   claim if result is some(Hint { cuts, .. }) {
-    (every tie in old ties { ties.has(tie) != cuts.has(tie) })
-      and every cut in cuts { (old ties).has(cut) }
+    (every tie in (old ties).by_player { ties.by_player.has(tie) != cuts.has(tie) })
+      and every cut in cuts { (old ties).by_player.has(cut) }
   }
 
-  claim keeps_joins_of(@solution, (old puzzle).order, puzzle.order)
-  claim if can_all_stand((old puzzle).stone, old @given + old ties) { ties == old ties }
+  claim keeps_joins_of(solution, (old puzzle).order, puzzle.order)
+  claim if can_all_stand((old puzzle).stone, old ties) { ties.by_player == (old ties).by_player }
 
   if puzzle.is_arranged() { return none }
 
   kinds = solutions.kinds_of(puzzle.stone)
-  closest = solutions.choose(puzzle.order, kinds, @solution, @given, ties)
-  prove if can_all_stand(puzzle.stone, @given + ties) { closest.has_joins(ties) }
-  solution = closest.strips
-  prove every column, strip in solution { puzzle.stone.are_twins(strip, column) }
-  proof some_join_is_missing(puzzle, solution)
-  column = choose_gap(puzzle.order, solution, kinds)
+  solution = solutions.choose(puzzle.order, kinds, solution, ties)
+  prove if can_all_stand(puzzle.stone, ties) { ties.hold_in(solution) }
+  prove every column, strip in solution.strips { puzzle.stone.are_twins(strip, column) }
+  proof some_join_is_missing(puzzle, solution.strips)
+  column = choose_gap(puzzle.order, solution.strips, kinds)
 
   // The join is a true one because each strip is a twin of the one that was carved in its column.
-  prove puzzle.stone.are_twins(solution[column - 1], column - 1)
-    and puzzle.stone.are_twins(solution[column], column)
+  prove puzzle.stone.are_twins(solution.strips[column - 1], column - 1)
+    and puzzle.stone.are_twins(solution.strips[column], column)
 
-  join = closest.join_at(column)
-  group = brought_along(puzzle.order, closest, ties, join)
-  tied = joins_of(puzzle.order.strips).filter(each => ties.has(each))
-  prove every tie in ties { tied.has(tie) } by {
+  join = solution.join_at(column)
+  group = brought_along(puzzle.order, solution, ties, join)
+  tied = joins_of(puzzle.order.strips).filter(each => ties.by_player.has(each))
+  prove every tie in ties.by_player { tied.has(tie) } by {
     prove joins_of(puzzle.order.strips)[puzzle.order.column_of(tie.left)] == tie
   }
 
   puzzle.move(group, :after, join.left)
-  proof group_moves_whole((old puzzle).order, puzzle.order, closest, group, join)
-  prove puzzle.order.has_joins(@given + [join])
-  prove not @given.has(join)
-  prove are_distinct(@given + [join]) and closest.has_joins(@given + [join])
-  proof orders.joins_are_fewer_than_strips(closest, @given + [join])
-  @solution = closest
-  @given.push(join)
-  prove if @solution.has_joins(ties) { puzzle.order.has_joins(ties) }
-  ties.retain(tie => puzzle.order.are_joined(tie.left, tie.right))
-  Hint { join, cuts: tied.filter(tie => not ties.has(tie)) }
+  proof group_moves_whole((old puzzle).order, puzzle.order, solution, group, join)
+  prove puzzle.order.has_joins(ties.by_hint + [join])
+  prove not ties.by_hint.has(join)
+  prove are_distinct(ties.by_hint + [join]) and solution.has_joins(ties.by_hint + [join])
+  proof orders.joins_are_fewer_than_strips(solution, ties.by_hint + [join])
+  ties.by_hint.push(join)
+  prove if solution.has_joins(ties.by_player) { puzzle.order.has_joins(ties.by_player) }
+  ties.by_player.retain(tie => puzzle.order.are_joined(tie.left, tie.right))
+  Hint { join, cuts: tied.filter(tie => not ties.by_player.has(tie)) }
+}
+
+// Each hint has made another join of this solution, so hints alone put the strips in order.
+pub spec fn are_on_course(hints: [Join], solution: Order, stone: Stone) -> Bool {
+  is_solution(stone, solution)
+    and (every join in hints { solution.are_joined(join.left, join.right) })
+    and are_distinct(hints)
+    and hints.size < solution.size()
 }
 
 // The two strips, or twins of theirs, stood side by side in the unbroken stone.
@@ -120,7 +118,7 @@ fn choose_gap(table: Order, solution: [Strip], kinds: [Strip]) -> Size {
 
 // Returns the join's right strip, and all that's tied or correctly joined on its right. If that
 // would include the left strip, it stops at the first wrong tie.
-fn brought_along(table: Order, solution: Order, ties: [Join], join: Join) -> List<Strip> {
+fn brought_along(table: Order, solution: Order, ties: Ties, join: Join) -> List<Strip> {
   proved require solution.size() == table.size(), solution.are_joined(join.left, join.right)
   claim never panics
   claim is_run_from(table, solution, result, join.right)
@@ -130,7 +128,7 @@ fn brought_along(table: Order, solution: Order, ties: [Join], join: Join) -> Lis
   prove solution.column_of(join.left) + 1 == solution.column_of(join.right)
   start = table.column_of(join.right)
   var end = end_of_run(table, solution, ties, start)
-  if start < table.column_of(join.left) < end { end = end_of_run(table, solution, [], start) }
+  if start < table.column_of(join.left) < end { end = end_of_run(table, solution, Ties {}, start) }
   group = copy table.strips[start..end]
   prove every at, strip in group {
     strip < table.size() and table.column_of(strip) == start + at
@@ -141,7 +139,7 @@ fn brought_along(table: Order, solution: Order, ties: [Join], join: Join) -> Lis
 
 // Returns the first column after `start` whose strip is neither tied nor correctly joined to the
 // one on its left.
-fn end_of_run(table: Order, solution: Order, ties: [Join], start: Size) -> Size {
+fn end_of_run(table: Order, solution: Order, ties: Ties, start: Size) -> Size {
   require start < table.size()
   proved require solution.size() == table.size()
   claim start < result <= table.size()
@@ -149,7 +147,7 @@ fn end_of_run(table: Order, solution: Order, ties: [Join], start: Size) -> Size 
     or not solution.are_joined(table.strips[result - 1], table.strips[result])
 
   // Correct joins alone never lead back to an earlier strip of the solution.
-  claim if ties.is_empty() {
+  claim if ties.all().is_empty() {
     every column in start..result {
       solution.column_of(table.strips[column]) >= solution.column_of(table.strips[start])
     }

@@ -4,20 +4,19 @@ import ./layout { Width }
 import ./samples { all_orders, order_of, puzzle_of, stone_of, two_letter_sentences }
 import ./sentence
 
-fn Hints.give_untied(edit self, edit puzzle: Puzzle) -> Join? {
-  var ties = List<Join>()
-  @give(edit puzzle, edit ties)?.join
+// The parts of a game that a hint reads and changes.
+data Play { puzzle: Puzzle, ties: Ties, solution: Order }
+
+fn Play.new(take puzzle: Puzzle, tied: [Join] = []) -> Play {
+  Play { ties: Ties { by_player: tied }, solution: orders.original(puzzle.stone.width()), puzzle }
 }
 
-fn first_hint(edit puzzle: Puzzle) -> Join? {
-  var hints = Hints(puzzle.stone.width())
-  hints.give_untied(edit puzzle)
-}
+fn Play.hint(edit self) -> Hint? { give(edit @puzzle, edit @ties, edit @solution) }
 
 fn hinted(text: Str, strips: [Strip]) -> (Join?, List<Strip>) {
-  var puzzle = puzzle_of(text, strips)
-  join = first_hint(edit puzzle)
-  (join, puzzle.order.strips)
+  var play = Play(puzzle_of(text, strips))
+  join = play.hint()?.join
+  (join, play.puzzle.order.strips)
 }
 
 // It passes over joins that are made, and moves a correct run as one piece.
@@ -33,11 +32,12 @@ expect hinted("abac", [2, 1, 0, 3]) == (none, [2, 1, 0, 3])
 // Ties the strips in these columns to the ones on their left, and takes a hint, which joins 0
 // and 1.
 fn hinted_with_ties(strips: [Strip], tied: [Size]) -> (List<Strip>, List<(Strip, Strip)>) {
-  var puzzle = puzzle_of("abcdef", strips), hints = Hints(6)
-  var ties = tied.map(column => puzzle.order.join_at(column))
-  given = hints.give(edit puzzle, edit ties) else panic("the strips are out of order")
-  expect given.join == Join { left: 0, right: 1 } and ties.size + given.cuts.size == tied.size
-  (puzzle.order.strips, given.cuts.map(cut => (cut.left, cut.right)))
+  puzzle = puzzle_of("abcdef", strips)
+  var play = Play(puzzle, tied.map(column => puzzle.order.join_at(column)))
+  given = play.hint() else panic("the strips are out of order")
+  expect given.join == Join { left: 0, right: 1 }
+  expect play.ties.by_player.size + given.cuts.size == tied.size
+  (play.puzzle.order.strips, given.cuts.map(cut => (cut.left, cut.right)))
 }
 
 // It brings along a tie, a right join and a tie, and stops at a wrong join that isn't tied.
@@ -53,25 +53,25 @@ expect hinted_with_ties([5, 1, 0, 4, 3, 2], [3, 2, 1])
 expect hinted_with_ties([1, 5, 0, 4, 3, 2], [1]) == ([0, 1, 5, 4, 3, 2], [])
 
 test "there's nothing to join when only a worn letter is left" {
-  var puzzle = puzzle_of("abc def", [0, 1, 2], worn: [(0, 1)])
-  expect first_hint(edit puzzle) is none and not puzzle.is_won()
+  var play = Play(puzzle_of("abc def", [0, 1, 2], worn: [(0, 1)]))
+  expect play.hint() is none and not play.puzzle.is_won()
 }
 
 test "a hint still helps when every pair is right and the text is wrong" {
-  var puzzle = puzzle_of("abaca", [0, 3, 2, 1, 4])
-  expect first_hint(edit puzzle) is not none
-  expect_hints_to_finish(puzzle)
+  var play = Play(puzzle_of("abaca", [0, 3, 2, 1, 4]))
+  expect play.hint() is not none
+  expect_hints_to_finish(play.puzzle)
 }
 
 test "after a hint, the player may still let twins trade places" {
-  var puzzle = puzzle_of("see the sea", [1, 2, 5, 7, 8, 4, 3, 0, 6]), hints = Hints(9)
+  var play = Play(puzzle_of("see the sea", [1, 2, 5, 7, 8, 4, 3, 0, 6]))
   first = Join { left: 0, right: 1 }
-  expect hints.give_untied(edit puzzle) == first
+  expect play.hint()?.join == first
 
   // The table reads SEA SEETHE, and has used the hint's SE for SEA.
-  puzzle.move([1, 8, 6, 5, 2, 3, 4, 7], :after, 0)
-  expect hints.give_untied(edit puzzle) == Join { left: 7, right: 0 } and puzzle.is_won()
-  expect puzzle.order.are_joined(first.left, first.right)
+  play.puzzle.move([1, 8, 6, 5, 2, 3, 4, 7], :after, 0)
+  expect play.hint()?.join == Join { left: 7, right: 0 } and play.puzzle.is_won()
+  expect play.puzzle.order.are_joined(first.left, first.right)
 }
 
 // Describes each pair of neighbors by the letters on its two strips.
@@ -88,17 +88,17 @@ fn pairs(stone: Stone, strips: [Strip]) -> List<Text> {
 fn expect_hints_to_finish(take puzzle: Puzzle) {
   stone = copy puzzle.stone
   wanted = pairs(stone, orders.original(stone.width()).strips)
-  var hints = Hints(stone.width())
+  var play = Play(puzzle)
   for _ in 1..stone.width() {
-    made = pairs(stone, puzzle.order.strips)
+    made = pairs(stone, play.puzzle.order.strips)
     missing = wanted.filter(pair => made.count(p => p == pair) < wanted.count(p => p == pair))
-    join = hints.give_untied(edit puzzle) else break
+    join = play.hint()?.join else break
     pair = pairs(stone, [join.left, join.right])[0]
     expect wanted.has(pair)
     expect missing.has(pair) or missing.is_empty()
   }
 
-  expect puzzle.is_arranged()
+  expect play.puzzle.is_arranged()
 }
 
 test "from every order of every small stone, hints give missing joins until it's done" {
@@ -124,20 +124,20 @@ test "so they do on a wide, worn stone with many twins" (
 test "with no twins, a hint adds a correct join and undoes none" {
   for strips in all_orders(6).filter(strips => not strips.is_sorted()) {
     before = puzzle_of("as the ox plows", strips)
-    var after = copy before
-    join = first_hint(edit after) else panic("the strips are out of order")
+    var after = Play(before)
+    join = after.hint()?.join else panic("the strips are out of order")
     expect join.right == join.left + 1 and not before.order.are_joined(join.left, join.right)
-    expect after.order.are_joined(join.left, join.right)
+    expect after.puzzle.order.are_joined(join.left, join.right)
     for strip in 1..6 {
       if before.order.are_joined(strip - 1, strip) {
-        expect after.order.are_joined(strip - 1, strip)
+        expect after.puzzle.order.are_joined(strip - 1, strip)
       }
     }
   }
 }
 
 // Returns every way to tie neighbors on the table.
-fn all_ties(table: Order) -> List<List<Join>> {
+fn ways_to_tie(table: Order) -> List<List<Join>> {
   var ways: List<List<Join>> = [[]]
   for join in joins_of(table.strips) { ways += ways.map(ties => ties + [join]) }
   ways
@@ -146,12 +146,14 @@ fn all_ties(table: Order) -> List<List<Join>> {
 test "with no twins, a hint cuts only wrong ties and undoes no right join, however they're tied" {
   for strips in all_orders(5).filter(strips => not strips.is_sorted()) {
     before = puzzle_of("as the ox plows", strips)
-    for tied in all_ties(before.order) {
-      var after = copy before, ties = copy tied, hints = Hints(5)
-      given = hints.give(edit after, edit ties) else panic("the strips are out of order")
+    for tied in ways_to_tie(before.order) {
+      var after = Play(before, tied)
+      given = after.hint() else panic("the strips are out of order")
       expect given.cuts.all(cut => cut.right != cut.left + 1)
-      expect after.order.has_joins(tied.filter(tie => not given.cuts.has(tie)))
-      expect after.order.has_joins(joins_of(strips).filter(join => join.right == join.left + 1))
+      expect after.puzzle.order.has_joins(tied.filter(tie => not given.cuts.has(tie)))
+      expect after.puzzle.order.has_joins(
+        joins_of(strips).filter(join => join.right == join.left + 1)
+      )
     }
   }
 }
@@ -183,13 +185,12 @@ fn modeled_hint(strips: [Strip], ties: [Join], join: Join) -> (List<Strip>, List
 test "a hint picks the same join however the strips are tied, and moves and cuts as the rules say" {
   for strips in all_orders(5).filter(strips => not strips.is_sorted()) {
     before = puzzle_of("as the ox plows", strips)
-    var untied = copy before
-    join = first_hint(edit untied) else panic("the strips are out of order")
-    for tied in all_ties(before.order) {
-      var after = copy before, ties = copy tied, hints = Hints(5)
+    var untied = Play(before)
+    join = untied.hint()?.join else panic("the strips are out of order")
+    for tied in ways_to_tie(before.order) {
+      var after = Play(before, tied)
       (order, cuts) = modeled_hint(strips, tied, join)
-      expect hints.give(edit after, edit ties) == Hint { join, cuts }
-        and after.order.strips == order
+      expect after.hint() == Hint { join, cuts } and after.puzzle.order.strips == order
     }
   }
 }
@@ -198,10 +199,10 @@ test "hints alone finish a small stone with twins, however it's tied" {
   set_time_limit(120s)
   text = each("abab", "aaba", "abaca", "ababa", "aabba")
   for strips in all_orders(text.size) {
-    for tied in all_ties(order_of(strips)) {
-      var puzzle = puzzle_of(text, strips), ties = copy tied, hints = Hints(text.size)
-      for _ in 1..text.size { _ = hints.give(edit puzzle, edit ties) }
-      expect puzzle.is_won() and puzzle.order.has_joins(ties + hints.given)
+    for tied in ways_to_tie(order_of(strips)) {
+      var play = Play(puzzle_of(text, strips), tied)
+      for _ in 1..text.size { _ = play.hint() }
+      expect play.puzzle.is_won() and play.ties.hold_in(play.puzzle.order)
     }
   }
 }
@@ -231,9 +232,12 @@ fn stone_with_twins(width: Width, edit rng: Rng) -> Stone {
 
 // Follows the rule word by word, by striking solutions off a list of them all. It returns those
 // that a hint may go by.
-fn modeled_solutions(all: [Order], table: Order, given: [Join], ties: [Join]) -> List<Order> {
-  var left = all.filter(solution => solution.has_joins(given + ties))
-  if left.is_empty() { left = all.filter(solution => solution.has_joins(given)) }
+fn modeled_solutions(all: [Order], table: Order, ties: Ties) -> List<Order> {
+  var left = all.filter(solution => solution.has_joins(ties.by_hint + ties.by_player))
+  if left.is_empty() {
+    left = all.filter(solution => solution.has_joins(ties.by_hint))
+  }
+
   var placed = Set<Strip>()
   for length in reverse 2..=table.size() {
     starts = List.filled_by(table.size() - length + 1, start => start)
@@ -260,16 +264,16 @@ test "a hint goes by a solution with every tie, or else every =, and the longest
     .filter(strips => every column, strip in strips { stone.are_twins(strip, column) })
     .map(strips => order_of(strips))
   for _ in 0..10 {
-    var puzzle = Puzzle(stone, orders.original(width)), hints = Hints(width)
+    var play = Play(Puzzle(stone, orders.original(width)))
     for _ in 1..width {
-      table = scattered(puzzle.order, hints.given, edit rng)
-      puzzle.arrange(table)
-      tied = some_joins(table, edit rng).filter(tie => not hints.given.has(tie))
-      allowed = modeled_solutions(all, table, hints.given, tied)
-      var ties = copy tied
-      given = hints.give(edit puzzle, edit ties) else continue
-      expect allowed.has(hints.solution) and hints.solution.has_joins([given.join])
-      expect given.cuts.all(cut => not hints.solution.has_joins([cut]))
+      table = scattered(play.puzzle.order, play.ties.by_hint, edit rng)
+      play.puzzle.arrange(table)
+      tied = some_joins(table, edit rng).filter(tie => not play.ties.by_hint.has(tie))
+      play.ties.by_player = tied
+      allowed = modeled_solutions(all, table, play.ties)
+      given = play.hint() else continue
+      expect allowed.has(play.solution) and play.solution.has_joins([given.join])
+      expect given.cuts.all(cut => not play.solution.has_joins([cut]))
     }
   }
 }
@@ -286,9 +290,9 @@ test "on a stone of any width, hints cut none of the ties that one solution has"
     if stone.are_twins(strip, other) { solution.swap(strip, other) }
   }
 
-  var ties = some_joins(solution, edit rng), hints = Hints(width)
-  var puzzle = Puzzle(stone, scattered(solution, ties, edit rng))
-  while hints.give(edit puzzle, edit ties) is some(given) { expect given.cuts.is_empty() }
+  tied = some_joins(solution, edit rng)
+  var play = Play(Puzzle(stone, scattered(solution, tied, edit rng)), tied)
+  while play.hint() is some(given) { expect given.cuts.is_empty() }
 }
 
 // Tries A and B in each worn place, from this strip on.
@@ -307,9 +311,9 @@ test "a hint is withheld only from a player who can win without moving a strip" 
   for text in two_letter_sentences(each(4..=7)) {
     stone = deal.deal(sentence.parse(text), 4, edit rng).stone
     for strips in all_orders(4) {
-      var puzzle = Puzzle(stone, order_of(strips))
-      can_win = can_win_by_guessing(puzzle, 0)
-      expect (first_hint(edit puzzle) is none) == can_win
+      var play = Play(Puzzle(stone, order_of(strips)))
+      can_win = can_win_by_guessing(play.puzzle, 0)
+      expect (play.hint() is none) == can_win
     }
   }
 }

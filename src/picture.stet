@@ -1,10 +1,10 @@
 // Draws the table. It works from the marks that the player can see, and never from the sentence.
 import ./layout { Direction, Layout }
 import ./order { Join, Order }
-import ./pieces { Ties }
 import ./puzzle { Mark, Puzzle, reads_only_what_shows }
 import ./sentence { Letter }
 import ./stone { Strip }
+import ./ties { Ties }
 
 pub type Style = unicode | ascii
 

@@ -5,10 +5,7 @@ part proofs/pieces
 
 import ./order { Join, Order, Run, Side, are_distinct, are_runs_swapped, is_moved }
 import ./stone { Strip }
-
-pub data Ties { by_player: List<Join> = [], by_hint: List<Join> = [] }
-
-pub fn Ties.has(self, join: Join) -> Bool { @by_player.has(join) or @by_hint.has(join) }
+import ./ties { Ties }
 
 pub data Pieces { table: Order, ties: Ties }
 

@@ -1,76 +1,76 @@
-// Finds a solution that has a given set of joins, if there is one.
+// Finds a solution that has the ties, if there is one.
 //
 // With twins, a piece may fit in several places, and the first may leave no room for another piece.
 // So this tries them all, a piece at a time.
 part of solutions
 
-// The joins are some of the table's. The fixed strips stay where they are in `start`.
-fn fit_ties(joins: [Join], table: Order, kinds: [Strip], start: Order, fixed: [Strip]) -> Order? {
+// The fixed strips stay where they are in `start`.
+fn fit_ties(table: Order, kinds: [Strip], start: Order, ties: Ties, fixed: [Strip]) -> Order? {
   proved require kinds.size == table.size(), fits_kinds(start, kinds)
   claim never panics
-  claim if result is some(found) { fits_with_ties(found, kinds, joins) }
+  claim if result is some(found) { fits_with_ties(found, kinds, ties) }
 
   // With no strip fixed, it never misses one.
-  spec is_free = fixed.is_empty() and table.has_joins(joins)
+  spec is_free = fixed.is_empty() and ties.hold_in(table)
   claim every goal: Order {
-    if is_free and fits_with_ties(goal, kinds, joins) { result is not none }
+    if is_free and fits_with_ties(goal, kinds, ties) { result is not none }
   }
 
-  if start.has_joins(joins) { return start }
+  if ties.hold_in(start) { return copy start }
 
-  // Each draft is a solution that has the joins of the settled strips.
-  pieces = Pieces { table, ties: Ties { by_player: joins } }
+  // Each draft is a solution that has the ties of the settled strips.
+  pieces = Pieces { table, ties }
   var drafts: List<Order> = [start], settled = copy fixed
   for strip in 0..table.size() {
     invariant if is_free {
-      every join in joins { settled.has(join.left) == settled.has(join.right) }
+      every join in ties.all() { settled.has(join.left) == settled.has(join.right) }
     }
 
     invariant if is_free {
-      every join in joins { join.left >= strip or settled.has(join.left) }
+      every join in ties.all() { join.left >= strip or settled.has(join.left) }
     }
 
     invariant if is_free {
-      every draft in drafts { has_settled_joins(draft, joins, settled) }
+      every draft in drafts { has_settled_joins(draft, ties.all(), settled) }
     }
 
     // No solution is missed, since some draft always leaves the same columns free as it does.
     invariant every goal: Order {
-      if is_free and fits_with_ties(goal, kinds, joins) { has_one_like(drafts, goal, settled) }
+      if is_free and fits_with_ties(goal, kinds, ties) { has_one_like(drafts, goal, settled) }
     }
 
     piece = pieces.piece_of(strip)
-    prove if is_free { is_piece_of(piece, joins) } by { piece_follows_joins(pieces, piece) }
+    prove if is_free { is_piece_of(piece, ties.all()) } by { piece_follows_joins(pieces, piece) }
     prove every at, each in piece {
       if is_free { settled.has(each) == settled.has(piece[0]) }
     } by {
-      settled_whole(piece, joins, settled, at)
+      settled_whole(piece, ties.all(), settled, at)
     }
 
     if piece.size == 1 or piece.any(each => settled.has(each)) { continue }
 
     prove every goal: Order {
-      if is_free and fits_with_ties(goal, kinds, joins) { goal.has_in_a_row(piece) }
+      if is_free and fits_with_ties(goal, kinds, ties) { goal.has_in_a_row(piece) }
     }
 
     tried = with_piece(drafts, piece, kinds, settled)
     prove every each in tried {
-      if is_free { has_settled_joins(each, joins, settled + piece) }
+      if is_free { has_settled_joins(each, ties.all(), settled + piece) }
     } by {
       if drafts.first_where(draft => leaves_in_place(draft, each, settled)) is some(draft) {
-        settling_keeps_joins(draft, each, joins, settled, piece)
+        settling_keeps_joins(draft, each, ties.all(), settled, piece)
       }
     }
 
     settled += piece
     prove every goal: Order {
-      if is_free and fits_with_ties(goal, kinds, joins) { has_one_like(tried, goal, settled) }
+      if is_free and fits_with_ties(goal, kinds, ties) { has_one_like(tried, goal, settled) }
     }
 
     drafts = one_of_each(tried, settled)
   }
 
-  drafts.first_where(draft => draft.has_joins(joins))
+  drafts.first_where(draft => ties.hold_in(draft))
 }
 
 // Puts the piece in each place that each draft has for it.

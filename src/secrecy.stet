@@ -50,14 +50,14 @@ pub proof fn hints_keep_the_secret(a: Game, b: Game) {
   }
 
   unfold Game.act
-  unfold Hints.give
+  unfold hint.give
   solutions.kinds_go_by_twins(a.puzzle.stone, b.puzzle.stone)
 }
 
 spec fn differ_only_in_secret(a: Game, b: Game) -> Bool {
   a.puzzle.looks_like(b.puzzle)
     and identical(a.dealt, b.dealt)
-    and a.hints == b.hints
+    and a.solution == b.solution
     and a.ties == b.ties
     and a.move_count == b.move_count
     and identical(a.past, b.past)

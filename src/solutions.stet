@@ -6,8 +6,9 @@
 part search, proofs/search
 
 import ./order as orders { Join, Order, are_distinct }
-import ./pieces { Pieces, Ties }
+import ./pieces { Pieces }
 import ./stone { Stone, Strip }
+import ./ties { Ties }
 
 // A solution is the unbroken stone, with twins free to trade places.
 pub spec fn is_solution(stone: Stone, order: Order) -> Bool {
@@ -16,10 +17,8 @@ pub spec fn is_solution(stone: Stone, order: Order) -> Bool {
 }
 
 // Some solution has all of the ties.
-pub spec fn can_all_stand(stone: Stone, ties: [Join]) -> Bool {
-  any solution: Order {
-    is_solution(stone, solution) and every tie in ties { solution.are_joined(tie.left, tie.right) }
-  }
+pub spec fn can_all_stand(stone: Stone, ties: Ties) -> Bool {
+  any solution: Order { is_solution(stone, solution) and ties.hold_in(solution) }
 }
 
 // Returns each strip's kind, which is the first of its twins.
@@ -49,39 +48,39 @@ pub spec fn fits_kinds(order: Order, kinds: [Strip]) -> Bool {
     and every column, strip in order.strips { strip < kinds.size and kinds[strip] == kinds[column] }
 }
 
-pub spec fn fits_with_ties(order: Order, kinds: [Strip], joins: [Join]) -> Bool {
-  fits_kinds(order, kinds) and every join in joins { order.are_joined(join.left, join.right) }
+pub spec fn fits_with_ties(order: Order, kinds: [Strip], ties: Ties) -> Bool {
+  fits_kinds(order, kinds) and ties.hold_in(order)
 }
 
 // Returns a solution with every tie if there is one, and otherwise with those that hints gave,
 // which the previous hint's solution has. Among those, it favors the longest runs on the table.
-pub fn choose(table: Order, kinds: [Strip], previous: Order, given: [Join], ties: [Join]) -> Order {
-  proved require kinds.size == table.size(), fits_with_ties(previous, kinds, given)
-  proved require table.has_joins(given), table.has_joins(ties)
-  claim fits_with_ties(result, kinds, given)
+pub fn choose(table: Order, kinds: [Strip], previous: Order, ties: Ties) -> Order {
+  proved require kinds.size == table.size(), ties.hold_in(table)
+  proved require fits_kinds(previous, kinds), previous.has_joins(ties.by_hint)
+  claim fits_kinds(result, kinds) and result.has_joins(ties.by_hint)
   claim every goal: Order {
-    if fits_with_ties(goal, kinds, given + ties) { result.has_joins(ties) }
+    if fits_with_ties(goal, kinds, ties) { ties.hold_in(result) }
   }
 
-  (kept, start) = match fit_ties(given + ties, table, kinds, previous, fixed: []) {
-    some(found) => (given + ties, found)
-    none => (copy given, copy previous)
+  (kept, start) = match fit_ties(table, kinds, previous, ties, fixed: []) {
+    some(found) => (copy ties, found)
+    none => (ties.hints_only(), copy previous)
   }
 
   // The first try ignores the ties, so that the same table gets the same hint unless a tie is in
   // the way. It's also quick, since it has nothing to search for. Only if it parts a tie are the
   // runs placed again, with the ties kept.
-  by_table_alone = place_runs(table, kinds, orders.original(table.size()), keeping: [])
-  if by_table_alone.has_joins(kept) { return by_table_alone }
-  place_runs(table, kinds, start, keeping: kept)
+  by_table_alone = place_runs(table, kinds, orders.original(table.size()), Ties {})
+  if kept.hold_in(by_table_alone) { return by_table_alone }
+  place_runs(table, kinds, start, kept)
 }
 
 // Finds a place in the stone for each run of strips on the table, the longest runs first. It passes
-// over a place only if that would leave no solution with the joins that it has to keep.
-fn place_runs(table: Order, kinds: [Strip], start: Order, keeping: [Join]) -> Order {
-  proved require kinds.size == table.size(), fits_kinds(start, kinds), start.has_joins(keeping)
+// over a place only if that would leave no solution with the ties.
+fn place_runs(table: Order, kinds: [Strip], start: Order, ties: Ties) -> Order {
+  proved require kinds.size == table.size(), fits_with_ties(start, kinds, ties), ties.hold_in(table)
   claim never panics
-  claim fits_kinds(result, kinds) and result.has_joins(keeping)
+  claim fits_with_ties(result, kinds, ties)
 
   width = table.size()
   var solution = start, settled = Set<Strip>()
@@ -91,7 +90,7 @@ fn place_runs(table: Order, kinds: [Strip], start: Order, keeping: [Join]) -> Or
       if rivals.any(strip => settled.has(strip)) { continue }
       for run in find_runs(table, kinds, kinds[home..home + length], settled) {
         tried = with_run_at(solution, run, home, kinds) else continue
-        solution = fit_ties(keeping, table, kinds, tried, fixed: settled.keys() + run) else continue
+        solution = fit_ties(table, kinds, tried, ties, fixed: settled.keys() + run) else continue
         settled.extend(run)
         break
       }

@@ -3,7 +3,7 @@ part of pieces
 
 // Every tie on the table holds in this other order too.
 pub spec fn Pieces.are_kept_by(self, now: Order) -> Bool {
-  every tie in @ties.by_player + @ties.by_hint {
+  every tie in @ties.all() {
     if @table.are_joined(tie.left, tie.right) { now.are_joined(tie.left, tie.right) }
   }
 }
@@ -20,7 +20,7 @@ pub proof fn moving_keeps_ties(
 
   claim pieces.are_kept_by(now)
 
-  prove every tie in pieces.ties.by_player + pieces.ties.by_hint {
+  prove every tie in pieces.ties.all() {
     if pieces.table.are_joined(tie.left, tie.right) { now.are_joined(tie.left, tie.right) }
   } by {
     prove pieces.is_tied_at(pieces.table.column_of(tie.right))
@@ -39,7 +39,7 @@ pub proof fn lining_up_keeps_ties(pieces: Pieces, now: Order, strips: [Strip]) {
   claim pieces.are_kept_by(now)
   claim every at in 1..strips.size { now.are_joined(strips[at - 1], strips[at]) }
 
-  prove every tie in pieces.ties.by_player + pieces.ties.by_hint {
+  prove every tie in pieces.ties.all() {
     if pieces.table.are_joined(tie.left, tie.right) { now.are_joined(tie.left, tie.right) }
   } by {
     prove pieces.is_tied_at(pieces.table.column_of(tie.right))

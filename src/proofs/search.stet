@@ -135,16 +135,12 @@ spec fn is_piece_of(piece: [Strip], joins: [Join]) -> Bool {
 }
 
 proof fn piece_follows_joins(pieces: Pieces, piece: [Strip]) {
-  spec joins = pieces.ties.by_player
-
-  require pieces.table.has_joins(joins),
-    pieces.ties.by_hint.is_empty(),
-    pieces.is_of_whole_pieces(piece)
+  require pieces.ties.hold_in(pieces.table), pieces.is_of_whole_pieces(piece)
   require every at in 1..piece.size {
     pieces.ties.has(Join { left: piece[at - 1], right: piece[at] })
   }
 
-  claim is_piece_of(piece, joins)
+  claim is_piece_of(piece, pieces.ties.all())
 }
 
 // A piece is settled whole or not at all.
