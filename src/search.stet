@@ -4,69 +4,40 @@
 // So this tries them all, a piece at a time.
 part of solutions
 
-// The fixed strips stay where they are in `start`.
-fn fit_ties(table: Order, kinds: [Strip], start: Order, ties: Ties, fixed: [Strip]) -> Order? {
-  proved require kinds.size == table.size(), fits_kinds(start, kinds)
+// Returns a solution that has the ties, and has the pinned strips where `start` has them.
+fn fit_ties(
+  table: Order,
+  kinds: [Strip],
+  take start: Order,
+  ties: Ties,
+  pinned: [Strip],
+) -> Order? {
+  proved require kinds.size == table.size(), fits_kinds(start, kinds), ties.hold_in(table)
   claim never panics
   claim if result is some(found) { fits_with_ties(found, kinds, ties) }
 
-  // With no strip fixed, it never misses one.
-  spec is_free = fixed.is_empty() and ties.hold_in(table)
+  // With no strip pinned, it never misses one. Pins only serve the choice of the longest runs,
+  // which isn't proved.
   claim every goal: Order {
-    if is_free and fits_with_ties(goal, kinds, ties) { result is not none }
+    if pinned.is_empty() and fits_with_ties(goal, kinds, ties) { result is not none }
   }
 
-  if ties.hold_in(start) { return copy start }
+  if ties.hold_in(start) { return start }
 
   // Each draft is a solution that has the ties of the settled strips.
   pieces = Pieces { table, ties }
-  var drafts: List<Order> = [start], settled = copy fixed
+  var drafts: List<Order> = [start], settled = copy pinned
   for strip in 0..table.size() {
-    invariant if is_free {
-      every join in ties.all() { settled.has(join.left) == settled.has(join.right) }
-    }
-
-    invariant if is_free {
-      every join in ties.all() { join.left >= strip or settled.has(join.left) }
-    }
-
-    invariant if is_free {
-      every draft in drafts { has_settled_joins(draft, ties.all(), settled) }
-    }
-
-    // No solution is missed, since some draft always leaves the same columns free as it does.
-    invariant every goal: Order {
-      if is_free and fits_with_ties(goal, kinds, ties) { has_one_like(drafts, goal, settled) }
+    invariant if pinned.is_empty() {
+      misses_nothing(drafts, settled, kinds, ties) and are_settled_below(strip, ties, settled)
     }
 
     piece = pieces.piece_of(strip)
-    prove if is_free { is_piece_of(piece, ties.all()) } by { piece_follows_joins(pieces, piece) }
-    prove every at, each in piece {
-      if is_free { settled.has(each) == settled.has(piece[0]) }
-    } by {
-      settled_whole(piece, ties.all(), settled, at)
-    }
-
+    proof piece_follows_ties(pieces, piece, settled)
     if piece.size == 1 or piece.any(each => settled.has(each)) { continue }
-
-    prove every goal: Order {
-      if is_free and fits_with_ties(goal, kinds, ties) { goal.has_in_a_row(piece) }
-    }
-
     tried = with_piece(drafts, piece, kinds, settled)
-    prove every each in tried {
-      if is_free { has_settled_joins(each, ties.all(), settled + piece) }
-    } by {
-      if drafts.first_where(draft => leaves_in_place(draft, each, settled)) is some(draft) {
-        settling_keeps_joins(draft, each, ties.all(), settled, piece)
-      }
-    }
-
+    proof settling_misses_nothing(drafts, tried, piece, settled, kinds, ties)
     settled += piece
-    prove every goal: Order {
-      if is_free and fits_with_ties(goal, kinds, ties) { has_one_like(tried, goal, settled) }
-    }
-
     drafts = one_of_each(tried, settled)
   }
 
@@ -78,18 +49,7 @@ fn with_piece(drafts: [Order], piece: [Strip], kinds: [Strip], settled: [Strip])
   proved require every draft in drafts { fits_kinds(draft, kinds) }
   proved require is_new_piece(piece, kinds, settled)
   claim never panics
-  claim every tried in result { fits_kinds(tried, kinds) and tried.has_in_a_row(piece) }
-  claim every tried in result {
-    any draft in drafts { leaves_in_place(draft, tried, settled) }
-  }
-
-  claim every goal: Order {
-    if fits_kinds(goal, kinds)
-        and goal.has_in_a_row(piece)
-        and has_one_like(drafts, goal, settled) {
-      has_one_like(result, goal, settled + piece)
-    }
-  }
+  claim are_placings(result, drafts, piece, kinds, settled)
 
   var found = List<Order>()
   for draft in drafts { found += placings(draft, piece, kinds, settled) }

@@ -3,7 +3,7 @@
 // Twins give a stone several solutions, and a join is only right or wrong in one of them. `choose`
 // picks one that the player is close to. It has `fit_ties` find any solution with the ties, and
 // then has `place_runs` bring that one closer to the table.
-part search, proofs/search
+part search, proofs/search, proofs/solutions
 
 import ./order as orders { Join, Order, are_distinct }
 import ./pieces { Pieces }
@@ -23,13 +23,10 @@ pub spec fn can_all_stand(stone: Stone, ties: Ties) -> Bool {
 
 // Returns each strip's kind, which is the first of its twins.
 pub fn kinds_of(stone: Stone) -> List<Strip> {
-  claim result.size == stone.width()
-  claim every strip, kind in result { kind < stone.width() and stone.are_twins(strip, kind) }
-  claim every strip, kind in result {
-    every earlier in 0..kind { not stone.are_twins(strip, earlier) }
+  claim are_kinds_of(stone, result)
+  claim every order: Order { fits_kinds(order, result) == is_solution(stone, order) } by {
+    kinds_tell_solutions(stone, result, order)
   }
-
-  claim every order: Order { fits_kinds(order, result) == is_solution(stone, order) }
 
   var kinds = List<Strip>()
   for strip in 0..stone.width() {
@@ -39,6 +36,14 @@ pub fn kinds_of(stone: Stone) -> List<Strip> {
   }
 
   kinds
+}
+
+pub spec fn are_kinds_of(stone: Stone, kinds: [Strip]) -> Bool {
+  kinds.size == stone.width() and every strip, kind in kinds {
+    0 <= kind < stone.width()
+      and stone.are_twins(strip, kind)
+      and every earlier in 0..kind { not stone.are_twins(strip, earlier) }
+  }
 }
 
 // Each column holds a strip of the kind that was carved there. This is `is_solution` for the code
@@ -62,7 +67,7 @@ pub fn choose(table: Order, kinds: [Strip], previous: Order, ties: Ties) -> Orde
     if fits_with_ties(goal, kinds, ties) { ties.hold_in(result) }
   }
 
-  (kept, start) = match fit_ties(table, kinds, previous, ties, fixed: []) {
+  (kept, start) = match fit_ties(table, kinds, copy previous, ties, pinned: []) {
     some(found) => (copy ties, found)
     none => (ties.hints_only(), copy previous)
   }
@@ -90,7 +95,7 @@ fn place_runs(table: Order, kinds: [Strip], start: Order, ties: Ties) -> Order {
       if rivals.any(strip => settled.has(strip)) { continue }
       for run in find_runs(table, kinds, kinds[home..home + length], settled) {
         tried = with_run_at(solution, run, home, kinds) else continue
-        solution = fit_ties(table, kinds, tried, ties, fixed: settled.keys() + run) else continue
+        solution = fit_ties(table, kinds, tried, ties, pinned: settled.keys() + run) else continue
         settled.extend(run)
         break
       }
@@ -124,11 +129,4 @@ fn find_runs(
   }
 
   runs
-}
-
-// The strips' kinds are all that a hint takes from the stone, and they only say which are twins.
-pub proof fn kinds_go_by_twins(a: Stone, b: Stone) {
-  require a.has_same_twins_as(b)
-
-  claim identical(kinds_of(a), kinds_of(b))
 }

@@ -1,6 +1,45 @@
 // The terms and lemmas behind the rule that the search misses no solution.
 part of solutions
 
+// Each draft has the settled strips' ties. And for each solution with all of the ties, some draft
+// leaves the same columns free as it does, so that the pieces to come will fit in that draft.
+spec fn misses_nothing(drafts: [Order], settled: [Strip], kinds: [Strip], ties: Ties) -> Bool {
+  splits_no_tie(settled, ties)
+    and (every draft in drafts { has_settled_ties(draft, ties, settled) })
+    and every goal: Order {
+      if fits_with_ties(goal, kinds, ties) { has_one_like(drafts, goal, settled) }
+    }
+}
+
+spec fn splits_no_tie(settled: [Strip], ties: Ties) -> Bool {
+  every tie in ties.all() { settled.has(tie.left) == settled.has(tie.right) }
+}
+
+spec fn are_settled_below(strip: Int, ties: Ties, settled: [Strip]) -> Bool {
+  every tie in ties.all() { tie.left >= strip or settled.has(tie.left) }
+}
+
+// The tried orders have the piece in every place that a draft has room for it.
+spec fn are_placings(
+  tried: [Order],
+  drafts: [Order],
+  piece: [Strip],
+  kinds: [Strip],
+  settled: [Strip],
+) -> Bool {
+  (every each in tried { fits_kinds(each, kinds) and each.has_in_a_row(piece) })
+    and (every each in tried {
+      any draft in drafts { leaves_in_place(draft, each, settled) }
+    })
+    and every goal: Order {
+      if fits_kinds(goal, kinds)
+          and goal.has_in_a_row(piece)
+          and has_one_like(drafts, goal, settled) {
+        has_one_like(tried, goal, settled + piece)
+      }
+    }
+}
+
 // The run stands from `home` on, and no strip has moved but its own and those that stood there.
 spec fn is_placed(was: Order, now: Order, run: [Strip], home: Size) -> Bool {
   now.size() == was.size()
@@ -34,9 +73,9 @@ spec fn has_room(
     }
 }
 
-spec fn has_settled_joins(draft: Order, joins: [Join], settled: [Strip]) -> Bool {
-  every join in joins {
-    if settled.has(join.left) { draft.are_joined(join.left, join.right) }
+spec fn has_settled_ties(draft: Order, ties: Ties, settled: [Strip]) -> Bool {
+  every tie in ties.all() {
+    if settled.has(tie.left) { draft.are_joined(tie.left, tie.right) }
   }
 }
 
@@ -110,45 +149,72 @@ proof fn unmoved_are_alike(was: Order, now: Order, strips: [Strip]) {
   }
 }
 
-proof fn settling_keeps_joins(
-  was: Order,
-  now: Order,
-  joins: [Join],
-  settled: [Strip],
-  piece: [Strip],
-) {
-  require every join in joins { settled.has(join.left) == settled.has(join.right) }
-  require has_settled_joins(was, joins, settled), leaves_in_place(was, now, settled)
-  require is_piece_of(piece, joins), now.has_in_a_row(piece)
+proof fn settling_keeps_ties(was: Order, now: Order, ties: Ties, settled: [Strip], piece: [Strip]) {
+  require splits_no_tie(settled, ties)
+  require has_settled_ties(was, ties, settled), leaves_in_place(was, now, settled)
+  require is_piece_of(piece, ties), now.has_in_a_row(piece)
 
-  claim has_settled_joins(now, joins, settled + piece)
+  claim has_settled_ties(now, ties, settled + piece)
 }
 
-// Each of the piece's strips is joined to the next, and to no other.
-spec fn is_piece_of(piece: [Strip], joins: [Join]) -> Bool {
-  (every at in 1..piece.size { joins.has(Join { left: piece[at - 1], right: piece[at] }) })
-    and every join in joins {
-      if piece.has(join.left) or piece.has(join.right) {
-        any at in 1..piece.size { piece[at - 1] == join.left and piece[at] == join.right }
+// Each of the piece's strips is tied to the next, and to no other.
+spec fn is_piece_of(piece: [Strip], ties: Ties) -> Bool {
+  (every at in 1..piece.size { ties.has(Join { left: piece[at - 1], right: piece[at] }) })
+    and every tie in ties.all() {
+      if piece.has(tie.left) or piece.has(tie.right) {
+        any at in 1..piece.size { piece[at - 1] == tie.left and piece[at] == tie.right }
       }
     }
 }
 
-proof fn piece_follows_joins(pieces: Pieces, piece: [Strip]) {
+// A piece is settled whole or not at all.
+proof fn settled_whole(piece: [Strip], ties: Ties, settled: [Strip], at: Int) {
+  require 0 <= at < piece.size, is_piece_of(piece, ties)
+  require splits_no_tie(settled, ties)
+
+  claim settled.has(piece[at]) == settled.has(piece[0])
+
+  if at > 0 { settled_whole(piece, ties, settled, at - 1) }
+}
+
+proof fn piece_follows_ties(pieces: Pieces, piece: [Strip], settled: [Strip]) {
   require pieces.ties.hold_in(pieces.table), pieces.is_of_whole_pieces(piece)
   require every at in 1..piece.size {
     pieces.ties.has(Join { left: piece[at - 1], right: piece[at] })
   }
 
-  claim is_piece_of(piece, pieces.ties.all())
+  claim is_piece_of(piece, pieces.ties)
+  claim every at, strip in piece {
+    if splits_no_tie(settled, pieces.ties) { settled.has(strip) == settled.has(piece[0]) }
+  } by {
+    prove is_piece_of(piece, pieces.ties)
+    settled_whole(piece, pieces.ties, settled, at)
+  }
 }
 
-// A piece is settled whole or not at all.
-proof fn settled_whole(piece: [Strip], joins: [Join], settled: [Strip], at: Int) {
-  require 0 <= at < piece.size, is_piece_of(piece, joins)
-  require every join in joins { settled.has(join.left) == settled.has(join.right) }
+proof fn settling_misses_nothing(
+  drafts: [Order],
+  tried: [Order],
+  piece: [Strip],
+  settled: [Strip],
+  kinds: [Strip],
+  ties: Ties,
+) {
+  require is_piece_of(piece, ties), are_placings(tried, drafts, piece, kinds, settled)
 
-  claim settled.has(piece[at]) == settled.has(piece[0])
+  claim if misses_nothing(drafts, settled, kinds, ties) {
+    misses_nothing(tried, settled + piece, kinds, ties)
+  }
 
-  if at > 0 { settled_whole(piece, joins, settled, at - 1) }
+  if misses_nothing(drafts, settled, kinds, ties) {
+    prove every goal: Order {
+      if fits_with_ties(goal, kinds, ties) { goal.has_in_a_row(piece) }
+    }
+
+    prove every each in tried { has_settled_ties(each, ties, settled + piece) } by {
+      if drafts.first_where(draft => leaves_in_place(draft, each, settled)) is some(draft) {
+        settling_keeps_ties(draft, each, ties, settled, piece)
+      }
+    }
+  }
 }
