@@ -7,6 +7,7 @@ import ./order { Join, Order, Side, are_distinct, are_runs_swapped, is_moved, jo
 import ./picture { Style }
 import ./pieces { NamedTwice, Pieces }
 import ./puzzle { Puzzle }
+import ./sentence { Letter }
 import ./solutions { can_all_stand }
 import ./stone { Strip }
 import ./ties { Ties }
@@ -134,18 +135,9 @@ pub fn Game.act(edit self, action: Action) -> Text? {
     :swap(a, b) => @swap(a, b)
     :move(group, side, anchor) => @move(group, side, anchor)
     :undo => @undo()
-    :fill(number, guess) => {
-      strip = @find_strip(number)
-      if @puzzle.stone.worn_lines[strip] is none { fail Refusal.not_worn(number) }
-      @puzzle.fill(strip, guess)
-    }
+    :fill(number, guess) => @fill(number, guess)
     :hint => return @give_hint()
-    :reveal => {
-      @puzzle.restore()
-      @ties = Ties {}
-      @solution = order.original(@dealt.size())
-      @is_revealed = true
-    }
+    :reveal => @give_up()
   }
 
   if action is :join(_, _) | :tie(_, _) | :untie(_) | :swap(_, _) | :move(_, _, _) {
@@ -210,7 +202,7 @@ fn Game.swap(edit self, a: Int, b: Int) {
   spec was = @pieces()
   strips = @find_strips([a, b])
   (first, second) = (@pieces().run_of(strips[0]), @pieces().run_of(strips[1]))
-  if first == second { fail @named_twice(strips[0]) }
+  if first == second { fail @piece_named_twice(strips[0]) }
   @puzzle.swap_runs(first, second)
   proof pieces.swapping_keeps_ties(was, @puzzle.order, first, second)
   @count_move()
@@ -220,7 +212,7 @@ fn Game.move(edit self, group: [Int], side: Side, anchor: Int) {
   spec was = @pieces()
   strips = @find_strips([anchor] + group)
   moved = @expand(strips[1..])
-  if moved.has(strips[0]) { fail @named_twice(strips[0]) }
+  if moved.has(strips[0]) { fail @piece_named_twice(strips[0]) }
   edge = @pieces().edge_of(strips[0], side)
   @puzzle.move(moved, side, edge)
   proof pieces.moving_keeps_ties(was, @puzzle.order, moved, side, edge)
@@ -271,6 +263,19 @@ fn Game.undo(edit self) {
   _ = @past.pop()
 }
 
+fn Game.fill(edit self, number: Int, guess: Letter?) {
+  strip = @find_strip(number)
+  if @puzzle.stone.worn_lines[strip] is none { fail Refusal.not_worn(number) }
+  @puzzle.fill(strip, guess)
+}
+
+fn Game.give_up(edit self) {
+  @puzzle.restore()
+  @ties = Ties {}
+  @solution = order.original(@dealt.size())
+  @is_revealed = true
+}
+
 fn Game.give_hint(edit self) -> Text {
   given = hint.give(edit @puzzle, edit @ties, edit @solution)
     else return "No strips are left to join. Only a worn letter is missing or wrong."
@@ -304,10 +309,10 @@ fn Game.pieces(self) -> Pieces { Pieces { table: @puzzle.order, ties: @ties } }
 fn Game.expand(self, named: [Strip]) -> List<Strip> {
   proved require every strip in named { strip < @dealt.size() }
 
-  @pieces().expand(named) catch NamedTwice { strip } { fail @named_twice(strip) }
+  @pieces().expand(named) catch NamedTwice { strip } { fail @piece_named_twice(strip) }
 }
 
-fn Game.named_twice(self, strip: Strip) -> Refusal {
+fn Game.piece_named_twice(self, strip: Strip) -> Refusal {
   proved require strip < @dealt.size()
   claim never panics
 
