@@ -90,7 +90,7 @@ fn shuffle(take stone: Stone, edit rng: Rng) -> Puzzle {
 
   width = stone.width()
   var puzzle = Puzzle(stone, order.original(width))
-  for strip in 1..width { puzzle.swap(strip, rng.below(strip + 1)) }
+  for strip in 1..width { puzzle.swap_strips(strip, rng.below(strip + 1)) }
   if not puzzle.is_arranged() { return puzzle }
 
   // Chance has left the text readable, so look for a swap that spoils it.
@@ -108,11 +108,11 @@ fn shuffle(take stone: Stone, edit rng: Rng) -> Puzzle {
       invariant identical(puzzle.stone, old stone) and puzzle.order.strips == dealt.strips
       invariant every y in 0..b { may_trade_tops(puzzle.stone, dealt, a, y) }
 
-      puzzle.swap(a, b)
+      puzzle.swap_strips(a, b)
       if not puzzle.is_arranged() { return puzzle }
       proof arranged_top_fits(puzzle, dealt.column_of(a))
       proof arranged_top_fits(puzzle, dealt.column_of(b))
-      puzzle.swap(a, b)
+      puzzle.swap_strips(a, b)
     }
   }
 

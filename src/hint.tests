@@ -287,7 +287,7 @@ test "on a stone of any width, hints cut none of the ties that one solution has"
   var solution = orders.original(width)
   for strip in 0..width {
     other = rng.below(width)
-    if stone.are_twins(strip, other) { solution.swap(strip, other) }
+    if stone.are_twins(strip, other) { solution.swap_strips(strip, other) }
   }
 
   tied = some_joins(solution, edit rng)

@@ -62,7 +62,8 @@ pub fn joins_of(strips: [Strip]) -> List<Join> {
   List.filled_by(strips.size - 1, at => Join { left: strips[at], right: strips[at + 1] })
 }
 
-pub fn Order.swap(edit self, a: Strip, b: Strip) {
+// Makes two strips trade places, whatever is tied to them. The player's swap is `swap_runs`.
+pub fn Order.swap_strips(edit self, a: Strip, b: Strip) {
   require a < @size(), b < @size()
   claim is_swapped(old self, self, a, b)
 
@@ -84,36 +85,33 @@ pub fn Order.swap_runs(edit self, a: Run, b: Run) {
 }
 
 // Lifts the group out, and sets it down next to the anchor in the order that it's listed. The
-// anchor can't be in the group.
+// group can't have the anchor, or a strip twice.
 pub fn Order.move(edit self, group: [Strip], side: Side, anchor: Strip) {
   require anchor < @size()
   proved require every strip in group { strip < @size() and strip != anchor }
+  proved require are_distinct(group)
   claim never panics
-  claim @size() == old @size()
-  claim if side is :after and group.size > 0 { @are_joined(anchor, group[0]) }
-  claim if are_distinct(group) { is_moved(old self, self, group, side, anchor) }
+  claim is_moved(old self, self, group, side, anchor)
 
   // Each strip pushes the earlier ones away from the anchor, so the nearest one goes last.
   match side {
     :before => for at, strip in group {
       invariant others_keep_order(old self, self, group)
-      invariant if are_distinct(group) {
-        every done in 0..at { @distance(group[done], :before, anchor) == at - done }
-      }
+      invariant every done in 0..at { @distance(group[done], :before, anchor) == at - done }
 
       // It isn't standing among those already set down, or it would be one of them.
       spec rival = at - (if strip < @size() { @distance(strip, :before, anchor) } else { 0 })
-      prove if are_distinct(group) and 0 <= rival < at { group[rival] == strip }
+      prove if 0 <= rival < at { group[rival] == strip }
       @move_one(strip, :before, anchor)
     }
     :after => for at, strip in reverse group {
       invariant others_keep_order(old self, self, group)
-      invariant if are_distinct(group) {
-        every done in at..group.size { @distance(group[done], :after, anchor) == done - at + 1 }
+      invariant every done in at..group.size {
+        @distance(group[done], :after, anchor) == done - at + 1
       }
 
       spec rival = at + (if strip < @size() { @distance(strip, :after, anchor) } else { 0 })
-      prove if are_distinct(group) and at < rival < group.size { group[rival] == strip }
+      prove if at < rival < group.size { group[rival] == strip }
       @move_one(strip, :after, anchor)
     }
   }
@@ -123,7 +121,6 @@ fn Order.move_one(edit self, strip: Strip, side: Side, anchor: Strip) {
   require strip < @size(), anchor < @size(), strip != anchor
   claim never panics
   claim @size() == old @size()
-  claim if side is :after { @are_joined(anchor, strip) }
   claim @distance(strip, side, anchor) == 1
   claim others_keep_order(old self, self, [strip])
 

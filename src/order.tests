@@ -11,11 +11,11 @@ expect moved([4, 0], :before, 2) == [1, 4, 0, 2, 3]
 expect moved([3, 2, 1, 0], :after, 4) == [4, 3, 2, 1, 0]
 expect moved([2], :after, 1) == [0, 1, 2, 3, 4]
 
-test "a swap finds its strips wherever they are" {
+test "swap_strips finds its strips wherever they are" {
   var order = original(4)
-  order.swap(0, 3)
-  order.swap(0, 1)
-  order.swap(2, 2)
+  order.swap_strips(0, 3)
+  order.swap_strips(0, 1)
+  order.swap_strips(2, 2)
   expect order.strips == [3, 0, 2, 1]
 }
 

@@ -36,11 +36,12 @@ pub fn Puzzle.new(take stone: Stone, take order: Order) -> Puzzle {
   Puzzle { guesses: List.filled(stone.width(), none), stone, order }
 }
 
-pub fn Puzzle.swap(edit self, a: Strip, b: Strip) {
+// This is for shuffling. The player's swap moves whole pieces, by `swap_runs`.
+pub fn Puzzle.swap_strips(edit self, a: Strip, b: Strip) {
   require a < @stone.width(), b < @stone.width()
   claim is_swapped(old @order, @order, a, b)
 
-  @order.swap(a, b)
+  @order.swap_strips(a, b)
 }
 
 pub fn Puzzle.swap_runs(edit self, a: Run, b: Run) {
@@ -53,7 +54,8 @@ pub fn Puzzle.swap_runs(edit self, a: Run, b: Run) {
 pub fn Puzzle.move(edit self, group: [Strip], side: Side, anchor: Strip) {
   require anchor < @stone.width()
   proved require every strip in group { strip < @stone.width() and strip != anchor }
-  claim if are_distinct(group) { is_moved(old @order, @order, group, side, anchor) }
+  proved require are_distinct(group)
+  claim is_moved(old @order, @order, group, side, anchor)
 
   @order.move(group, side, anchor)
 }

@@ -14,7 +14,7 @@ test "a worn letter has to be restored, and its guess travels with the strip" {
   expect puzzle.text() == "BACD?E" and not puzzle.is_arranged()
 
   puzzle.fill(0, 'X')
-  puzzle.swap(0, 1)
+  puzzle.swap_strips(0, 1)
   expect puzzle.text() == "ABCDEX" and puzzle.is_arranged() and not puzzle.is_won()
 
   puzzle.fill(0, 'F')

@@ -115,7 +115,7 @@ fn with_run_at(start: Order, run: [Strip], home: Size, kinds: [Strip]) -> Order?
   for at, strip in run {
     invariant if are_distinct(run) { is_placed(start, solution, run[..at], home) }
 
-    solution.swap(strip, solution.strips[home + at])
+    solution.swap_strips(strip, solution.strips[home + at])
   }
 
   solution
