@@ -4,8 +4,8 @@ import ./sentence { Letter }
 
 // The numbers are the ones above the strips, as typed. The game checks that they exist.
 pub type Action =
-  | join(Int, List<Int>)
-  | tie(Int, List<Int>)
+  | join(Lineup)
+  | tie(Lineup)
   | untie(Scope)
   | swap(Int, Int)
   | move(List<Int>, Side, Int)
@@ -13,6 +13,9 @@ pub type Action =
   | fill(Int, Letter?)
   | hint
   | reveal
+
+// The strips to put side by side, from left to right.
+pub type Lineup = List<Int> where it.size > 0
 
 // Which of the player's ties to cut.
 pub type Scope = between(Int, Int) | piece(Int) | all
@@ -65,13 +68,14 @@ fn parse_action(words: [Str]) -> Action {
     ["undo"] => :undo
     ["hint"] => :hint
     ["reveal"] => :reveal
-    ["tie", ..] => parse_tie(words[1..]) else fail Mistake.bad_tie
+    ["tie", ..] => :tie(parse_lineup(words[1..]) else fail Mistake.bad_tie)
     ["untie", ..] => :untie(parse_scope(words[1..]) else fail Mistake.bad_untie)
     ["swap", ..] => parse_swap(words[1..]) else fail Mistake.bad_swap
     ["move", ..] => parse_move(words[1..]) else fail Mistake.bad_move
     ["fill", ..] => parse_fill(words[1..]) else fail Mistake.bad_fill
-    ["join", ..] => parse_join(words[1..]) else fail Mistake.bad_join
-    [first, ..] if first.to_int() is not none => parse_join(words) else fail Mistake.bad_join
+    ["join", ..] => :join(parse_lineup(words[1..]) else fail Mistake.bad_join)
+    [first, ..] if first.to_int() is not none =>
+      :join(parse_lineup(words) else fail Mistake.bad_join)
     else => fail Mistake.unknown
   }
 }
@@ -87,14 +91,9 @@ fn parse_move(words: [Str]) -> Action? {
   :move(try parse_numbers(words[..words.size - 2]), side, try words[words.size - 1].to_int())
 }
 
-fn parse_join(words: [Str]) -> Action? {
+fn parse_lineup(words: [Str]) -> Lineup? {
   if words.size < 2 { return none }
-  :join(try words[0].to_int(), try parse_numbers(words[1..]))
-}
-
-fn parse_tie(words: [Str]) -> Action? {
-  if words.size < 2 { return none }
-  :tie(try words[0].to_int(), try parse_numbers(words[1..]))
+  try parse_numbers(words)
 }
 
 fn parse_scope(words: [Str]) -> Scope? {

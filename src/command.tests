@@ -3,9 +3,9 @@ expect parse("  QUIT ") == :quit
 expect parse("hint") == :act(:hint)
 expect parse("Undo") == :act(:undo)
 expect parse("swap 3 12") == :act(:swap(3, 12))
-expect parse("3, 7, 2") == :act(:join(3, [7, 2]))
-expect parse("join 3 7") == :act(:join(3, [7]))
-expect parse("Tie 3, 7 2") == :act(:tie(3, [7, 2]))
+expect parse("3, 7, 2") == :act(:join([3, 7, 2]))
+expect parse("join 3 7") == :act(:join([3, 7]))
+expect parse("Tie 3, 7 2") == :act(:tie([3, 7, 2]))
 expect parse("untie 3, 7") == :act(:untie(:between(3, 7)))
 expect parse("untie 3") == :act(:untie(:piece(3)))
 expect parse("untie ALL") == :act(:untie(:all))

@@ -59,10 +59,10 @@ fn Game.heading(self) -> Text { @show(:ascii)[0] }
 
 test "a hint's two strips move as one piece" {
   (action, heading) = each(
-    (Action.join(3, [2]), "  1   3   2 = 4"),
-    (Action.join(2, [1]), "  2 = 4   1   3"),
-    (Action.join(3, [2, 4, 1]), "  3   2 = 4   1"),
-    (Action.join(2, [4]), "  1   2 = 4   3"),
+    (Action.join([3, 2]), "  1   3   2 = 4"),
+    (Action.join([2, 1]), "  2 = 4   1   3"),
+    (Action.join([3, 2, 4, 1]), "  3   2 = 4   1"),
+    (Action.join([2, 4]), "  1   2 = 4   3"),
     (Action.swap(1, 4), "  2 = 4   1   3"),
     (Action.move([4], :after, 3), "  1   3   2 = 4"),
     (Action.move([3], :before, 4), "  1   3   2 = 4"),
@@ -79,8 +79,8 @@ test "an action that names a piece twice is refused" {
   var game = sample()
   _ = game.act(:hint)
   action = each(
-    Action.join(4, [2]),
-    :join(2, [1, 4]),
+    Action.join([4, 2]),
+    :join([2, 1, 4]),
     :swap(2, 4),
     :move([4], :after, 2),
     :move([4, 2], :before, 1),
@@ -90,24 +90,24 @@ test "an action that names a piece twice is refused" {
 
 test "a tie joins pieces end to end, in one move" {
   var game = sample()
-  _ = game.act(:tie(4, [1]))
+  _ = game.act(:tie([4, 1]))
   expect game.heading() == "  2   3   4 + 1"
-  _ = game.act(:tie(1, [3, 2]))
+  _ = game.act(:tie([1, 3, 2]))
   expect game.heading() == "  4 + 1 + 3 + 2" and game.move_count == 2
 }
 
 test "tying a hint's pair again leaves it =" {
   var game = sample()
-  for action in [Action.hint, :tie(2, [4])] { _ = game.act(action) }
+  for action in [Action.hint, :tie([2, 4])] { _ = game.act(action) }
   expect game.heading() == "  1   2 = 4   3"
-  _ = game.act(:tie(2, [4, 1]))
+  _ = game.act(:tie([2, 4, 1]))
   expect game.heading() == "  2 = 4 + 1   3"
-  expect game.act(:tie(1, [2])) fails :piece_named_twice("2=4+1")
+  expect game.act(:tie([1, 2])) fails :piece_named_twice("2=4+1")
 }
 
 test "a hint names the ties that it cuts, from left to right" {
   var game = sample()
-  for action in [Action.tie(1, [4]), :tie(2, [3])] { _ = game.act(action) }
+  for action in [Action.tie([1, 4]), :tie([2, 3])] { _ = game.act(action) }
   expect game.act(:hint) == """
     Hint: strip 4 joins on to the right of strip 2.
     It cut your tie between strips 1 and 4.
@@ -125,14 +125,14 @@ test "untying cuts the + that it names, and neither moves a strip nor counts as 
   )
 
   var game = sample()
-  for action in [Action.hint, :tie(1, [2, 3]), :untie(scope)] { _ = game.act(action) }
+  for action in [Action.hint, :tie([1, 2, 3]), :untie(scope)] { _ = game.act(action) }
   expect game.heading() == heading and game.move_count == 1
 }
 
 test "untying is refused unless it names strips with a + to cut" {
   var game = sample()
   expect game.act(:untie(:all)) fails :nothing_to_cut
-  for action in [Action.hint, :tie(1, [3])] { _ = game.act(action) }
+  for action in [Action.hint, :tie([1, 3])] { _ = game.act(action) }
   expect game.act(
     :untie(each(Scope.between(2, 4), :between(3, 2), :piece(4)))
   ) fails :nothing_to_cut
@@ -143,16 +143,16 @@ test "untying is refused unless it names strips with a + to cut" {
 
 test "undo takes back a step, and only a move comes off the count" {
   action = each(
-    Action.join(4, [1]),
-    :join(1, [3]),  // They're one piece already, so this changes nothing.
-    :tie(4, [2]),
+    Action.join([4, 1]),
+    :join([1, 3]),  // They're one piece already, so this changes nothing.
+    :tie([4, 2]),
     :untie(:all),
     :swap(1, 2),
     :move([4], :before, 1),
   )
 
   var game = sample()
-  _ = game.act(:tie(1, [3]))
+  _ = game.act(:tie([1, 3]))
   before = game.screen()
   _ = game.act(action)
   expect game.act(:undo) is none
@@ -180,7 +180,7 @@ test "undo stops where it would part a hint's strips" {
 
 test "undo goes back past a hint whose strips stood together, and keeps its =" {
   var game = sample()
-  for action in [Action.tie(2, [4]), :untie(:all), :tie(2, [3]), :hint] { _ = game.act(action) }
+  for action in [Action.tie([2, 4]), :untie(:all), :tie([2, 3]), :hint] { _ = game.act(action) }
   expect game.heading() == "  1   2 = 4   3"
 
   // The second undo would bring back the pair's +.
@@ -195,13 +195,13 @@ test "undo goes back past a hint whose strips stood together, and keeps its =" {
 
 test "a hint with nothing to join doesn't stand in undo's way" {
   var game = sample()
-  for action in [Action.join(2, [4, 1, 3]), :hint, :undo] { _ = game.act(action) }
+  for action in [Action.join([2, 4, 1, 3]), :hint, :undo] { _ = game.act(action) }
   expect game.screen() == sample().screen()
 }
 
 test "giving up drops every tie" {
   var game = sample()
-  for action in [Action.hint, :tie(1, [3]), :reveal] { _ = game.act(action) }
+  for action in [Action.hint, :tie([1, 3]), :reveal] { _ = game.act(action) }
   expect game.heading() == "  2   4   1   3"
 }
 
@@ -218,7 +218,7 @@ test "an action that names the wrong strips is refused" {
   expect game.act(:move([1, 5], :after, 2)) fails :no_such_strip(5)
   expect game.act(:move([1, 3, 1], :after, 2)) fails :named_twice(1)
   expect game.act(:move([1, 2], :after, 2)) fails :named_twice(2)
-  expect game.act(:join(2, [1, 2])) fails :named_twice(2)
+  expect game.act(:join([2, 1, 2])) fails :named_twice(2)
   expect game.act(:fill(1, 'E')) fails :not_worn(1)
 }
 
@@ -239,8 +239,8 @@ test "whatever is played, the sentence shows just when the reading is right" (st
   var game = sample()
   for step in steps {
     action: Action = match step {
-      :join(a, b, c) => :join(a, [b, c])
-      :tie(a, b) => :tie(a, [b])
+      :join(a, b, c) => :join([a, b, c])
+      :tie(a, b) => :tie([a, b])
       :untie(number) => :untie(:piece(number))
       :swap(a, b) => :swap(a, b)
       :move(a, b, side, anchor) => :move([a, b], side, anchor)
@@ -291,12 +291,12 @@ test "after any ties and hints on a stone full of twins, the player can win by h
   text = List.filled_by(width + rng.below(4), _ => "{Char(u8(65 + rng.below(3)))}").join("")
   var game = Game(deal.deal(sentence.parse(text), width, edit rng))
   for _ in 0..width {
-    tie = Action.tie(1 + rng.below(width), [1 + rng.below(width)])
+    tie = Action.tie([1 + rng.below(width), 1 + rng.below(width)])
     _ = game.act(if rng.chance(0.3) { :hint } else { tie }) catch _ { none }
   }
 
   numbers = game.solution.strips.map(strip => picture.number(game.dealt, strip))
-  var actions: List<Action> = [:untie(:all), :join(numbers[0], numbers[1..])]
+  var actions: List<Action> = [:untie(:all), :join(numbers)]
   for strip in 0..width {
     letter = game.puzzle.stone.worn_letter(strip) else continue
     actions.push(:fill(picture.number(game.dealt, strip), letter))

@@ -76,12 +76,12 @@ fn cut_before(pieces: [Piece], numbers: [Int]) -> List<Piece>? {
 // Returns the table after a command that names different strips, or none if it's refused.
 fn modeled(pieces: [Piece], action: command.Action) -> List<Piece>? {
   match action {
-    :join(first, rest) => {
-      named = try listed(pieces, [first] + rest)
+    :join(numbers) => {
+      named = try listed(pieces, numbers)
       rearranged(pieces, named, named[0], named)
     }
-    :tie(first, rest) => {
-      named = try listed(pieces, [first] + rest)
+    :tie(numbers) => {
+      named = try listed(pieces, numbers)
       var tied = slots_of(named)
       for edit slot in tied[1..] {
         if slot.sign == ' ' { slot.sign = '+' }
@@ -123,8 +123,8 @@ fn random_action(width: Size, edit rng: Rng) -> command.Action {
   rng.shuffle(edit numbers)
   (first, rest) = (numbers[0], copy numbers[1..2 + rng.below(3)])
   match rng.below(12) {
-    0..=1 => :join(first, rest)
-    2..=4 => :tie(first, rest)
+    0..=1 => :join([first] + rest)
+    2..=4 => :tie([first] + rest)
     5 => :move(rest, :before, first)
     6 => :move(rest, :after, first)
     7 => :swap(first, rest[0])

@@ -11,7 +11,7 @@ pub fn Game.act(edit self, action: Action) -> Text? {
   claim if succeeds { @is_revealed == (action is :reveal) }
   claim if action is not (:fill(_, _) | :reveal) { @puzzle.guesses == old @puzzle.guesses }
   claim if action is not (:hint | :reveal) { @has_same_hints_as(old self) }
-  claim if action is not (:tie(_, _) | :untie(_) | :undo | :hint | :reveal) {
+  claim if action is not (:tie(_) | :untie(_) | :undo | :hint | :reveal) {
     @ties.by_player == old @ties.by_player
   }
 
@@ -31,14 +31,14 @@ pub fn Game.act(edit self, action: Action) -> Text? {
 
   claim if succeeds and action is not :undo {
     @move_count
-      == old @move_count + Int(action is :join(_, _) | :tie(_, _) | :swap(_, _) | :move(_, _, _))
+      == old @move_count + Int(action is :join(_) | :tie(_) | :swap(_, _) | :move(_, _, _))
   }
 
   if @is_over() { fail Refusal.over }
   before = Snapshot { order: @puzzle.order, player_ties: @ties.by_player, move_count: @move_count }
   match action {
-    :join(first, rest) => _ = @join([first] + rest)
-    :tie(first, rest) => @tie([first] + rest)
+    :join(numbers) => _ = @join(numbers)
+    :tie(numbers) => @tie(numbers)
     :untie(scope) => @untie(scope)
     :swap(a, b) => @swap(a, b)
     :move(group, side, anchor) => @move(group, side, anchor)
@@ -48,9 +48,7 @@ pub fn Game.act(edit self, action: Action) -> Text? {
     :reveal => @give_up()
   }
 
-  if action is :join(_, _) | :tie(_, _) | :untie(_) | :swap(_, _) | :move(_, _, _) {
-    @past.push(before)
-  }
+  if action is :join(_) | :tie(_) | :untie(_) | :swap(_, _) | :move(_, _, _) { @past.push(before) }
 
   none
 }
@@ -58,7 +56,7 @@ pub fn Game.act(edit self, action: Action) -> Text? {
 // The game is still on, and the action names only strips that exist, and no piece twice.
 spec fn Game.allows(self, action: Action) -> Bool {
   not @is_revealed and not @puzzle.is_won() and match action {
-    :join(first, rest) | :tie(first, rest) => @is_list_of_pieces([first] + rest)
+    :join(numbers) | :tie(numbers) => @is_list_of_pieces(numbers)
     :untie(scope) => @ties.by_player.any(tie => @is_in_scope(tie, scope))
     :swap(a, b) => @are_different_pieces(a, b)
     :move(group, _, anchor) => @is_list_of_pieces(group)
@@ -73,10 +71,9 @@ spec fn Game.allows(self, action: Action) -> Bool {
 
 spec fn is_carried_out(action: Action, was: Game, now: Game) -> Bool {
   match action {
-    :join(first, rest) =>
-      is_lined_up(was.puzzle.order, now.puzzle.order, was.strips_listed([first] + rest))
-    :tie(first, rest) => {
-      strips = was.strips_listed([first] + rest)
+    :join(numbers) => is_lined_up(was.puzzle.order, now.puzzle.order, was.strips_listed(numbers))
+    :tie(numbers) => {
+      strips = was.strips_listed(numbers)
       is_lined_up(was.puzzle.order, now.puzzle.order, strips) and every join: Join {
         now.ties.has(join)
           == (was.ties.has(join) or any at in 1..strips.size {

@@ -81,8 +81,8 @@ test "no reply to a guess, a move or a hint depends on a dealt stone's worn lett
 ) {
   puzzle = dealt(letters.map(letter => "{Char(letter)}").join(""), width, seed)
   actions = turns.map(turn => match turn {
-    :join(a, b) => Action.join(a, [b])
-    :tie(a, b) => :tie(a, [b])
+    :join(a, b) => Action.join([a, b])
+    :tie(a, b) => :tie([a, b])
     :untie(number) => :untie(:piece(number))
     :swap(a, b) => :swap(a, b)
     :move(number, side, anchor) => :move([number], side, anchor)
@@ -154,7 +154,7 @@ test "a wrong tie gets the same answer as a right one" (
   var first = Game(puzzle_of("as the ox plows", strips.sorted(), worn: [(0, 0)]))
   var second = Game(puzzle_of("as the ox plows", strips, worn: [(0, 0)]))
   for (a, b, is_tie) in turns {
-    action: Action = if is_tie { :tie(a, [b]) } else { :untie(:between(a, b)) }
+    action: Action = if is_tie { :tie([a, b]) } else { :untie(:between(a, b)) }
     (one, other) = (first.played(action), second.played(action))
     (first, second) = (one.game, other.game)
     expect one.reply == other.reply and first.show(:ascii)[0] == second.show(:ascii)[0]
