@@ -18,7 +18,10 @@ pub spec fn is_solution(stone: Stone, order: Order) -> Bool {
 
 // Some solution has all of the ties.
 pub spec fn can_all_stand(stone: Stone, ties: Ties) -> Bool {
-  any solution: Order { is_solution(stone, solution) and ties.hold_in(solution) }
+  any solution: Order {
+    is_solution(stone, solution)
+      and every tie in ties.all() { solution.are_joined(tie.left, tie.right) }
+  }
 }
 
 // Returns each strip's kind, which is the first of its twins.
@@ -54,7 +57,7 @@ pub spec fn fits_kinds(order: Order, kinds: [Strip]) -> Bool {
 }
 
 pub spec fn fits_with_ties(order: Order, kinds: [Strip], ties: Ties) -> Bool {
-  fits_kinds(order, kinds) and ties.hold_in(order)
+  fits_kinds(order, kinds) and every tie in ties.all() { order.are_joined(tie.left, tie.right) }
 }
 
 // Returns a solution with every tie if there is one, and otherwise with those that hints gave,

@@ -9,6 +9,8 @@ pub fn Ties.has(self, join: Join) -> Bool { @by_player.has(join) or @by_hint.has
 
 // Returns true if the order has each tie's two strips side by side.
 pub fn Ties.hold_in(self, order: Order) -> Bool {
+  claim result == every tie in @all() { order.are_joined(tie.left, tie.right) }
+
   order.has_joins(@by_player) and order.has_joins(@by_hint)
 }
 
