@@ -1,12 +1,7 @@
-import ./samples { all_orders, order_of, two_letter_sentences }
+import ./samples { all_orders, dealt, order_of, text_of, two_letter_sentences }
 import ./sentence as sentences
 
 const proverb = "The ox turns at the end of the field and so do we"
-
-fn dealt(text: Str, width: Width?, seed: Int) -> Puzzle {
-  var rng = random.new(seed)
-  deal(sentences.parse(text), width, edit rng)
-}
 
 // Blots out each worn letter, and that line of every other strip, and compares what's left.
 fn expect_fair_wear(stone: Stone) {
@@ -50,7 +45,7 @@ test "any puzzle starts unsolved, has all of its letters and can be won" (
   width: Width?,
   seed: Int,
 ) {
-  text = "A" + letters.map(letter => "{Char(letter)}").join("")
+  text = "A" + text_of(letters)
   expect_playable(text, dealt(text, width, seed))
 }
 

@@ -1,7 +1,7 @@
 import random
 import ./deal
 import ./order { Side }
-import ./samples { puzzle_of }
+import ./samples { puzzle_of, text_with_twins }
 import ./sentence { Letter }
 
 // The strips belong in the order 2 4 1 3, and the I on strip 4 is worn.
@@ -269,7 +269,7 @@ fn Game.marked_on_screen(self) -> Set<(Text, Text)> {
 test "on stones full of twins, each hint adds a = and takes none away" (seed: Int) {
   var rng = random.new(seed)
   for width in 4..=19 {
-    text = List.filled_by(width + rng.below(4), _ => "{Char(u8(65 + rng.below(3)))}").join("")
+    text = text_with_twins(width + rng.below(4), alphabet_size: 3, edit rng)
     var game = Game(deal.deal(sentence.parse(text), width, edit rng))
     while not game.puzzle.is_arranged() {
       before = game.marked_on_screen()
@@ -288,7 +288,7 @@ test "on stones full of twins, each hint adds a = and takes none away" (seed: In
 test "after any ties and hints on a stone full of twins, the player can win by hand" (seed: Int) {
   var rng = random.new(seed)
   width = 4 + rng.below(16)
-  text = List.filled_by(width + rng.below(4), _ => "{Char(u8(65 + rng.below(3)))}").join("")
+  text = text_with_twins(width + rng.below(4), alphabet_size: 3, edit rng)
   var game = Game(deal.deal(sentence.parse(text), width, edit rng))
   for _ in 0..width {
     tie = Action.tie([1 + rng.below(width), 1 + rng.below(width)])

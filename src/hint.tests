@@ -1,7 +1,10 @@
 import random { Rng }
 import ./deal
 import ./layout { Width }
-import ./samples { all_orders, order_of, puzzle_of, stone_of, two_letter_sentences }
+import ./samples {
+  FewLetters, all_orders, dealt, order_of, puzzle_of, stone_of, text_of, text_with_twins,
+  two_letter_sentences,
+}
 import ./sentence
 
 // The parts of a game that a hint reads and changes.
@@ -109,16 +112,12 @@ test "from every order of every small stone, hints give missing joins until it's
   }
 }
 
-type FewLetters = u8 where 'A' <= it <= 'C'
-
 test "so they do on a wide, worn stone with many twins" (
   letters: [FewLetters; 24],
   width: Width,
   seed: Int,
 ) {
-  var rng = random.new(seed)
-  text = letters.map(letter => "{Char(letter)}").join("")
-  expect_hints_to_finish(deal.deal(sentence.parse(text), width, edit rng))
+  expect_hints_to_finish(dealt(text_of(letters), width, seed))
 }
 
 test "with no twins, a hint adds a correct join and undoes none" {
@@ -225,9 +224,8 @@ fn some_joins(order: Order, edit rng: Rng) -> List<Join> {
 }
 
 fn stone_with_twins(width: Width, edit rng: Rng) -> Stone {
-  letters = 2 + rng.below(2)
-  text = List.filled_by(width + rng.below(3), _ => "{Char(u8(65 + rng.below(letters)))}").join("")
-  stone_of(text, width)
+  alphabet_size = 2 + rng.below(2)
+  stone_of(text_with_twins(width + rng.below(3), alphabet_size, edit rng), width)
 }
 
 // Follows the rule word by word, by striking solutions off a list of them all. It returns those

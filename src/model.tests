@@ -5,6 +5,7 @@ import ./command
 import ./deal
 import ./game { Game }
 import ./picture
+import ./samples { text_with_twins }
 import ./sentence
 
 // A strip's number, and the sign on its left in the heading.
@@ -165,10 +166,8 @@ type Width = Int where 4 <= it <= 19
 
 test "ties hold as the model says, and hints alone still finish" (width: Width, seed: Int) {
   var rng = random.new(seed)
-
-  // Short sentences with few letters are full of twins.
-  kinds = 2 + rng.below(5)
-  text = List.filled_by(width + rng.below(width), _ => "{Char(u8(65 + rng.below(kinds)))}").join("")
+  alphabet_size = 2 + rng.below(5)
+  text = text_with_twins(width + rng.below(width), alphabet_size, edit rng)
   var game = Game(deal.deal(sentence.parse(text), width, edit rng))
   for _ in 0..20 {
     if game.is_over() { return }
@@ -220,8 +219,8 @@ test "undo goes back as the model says, and the win counts the moves that are le
   seed: Int,
 ) {
   var rng = random.new(seed)
-  kinds = 2 + rng.below(5)
-  text = List.filled_by(width + rng.below(width), _ => "{Char(u8(65 + rng.below(kinds)))}").join("")
+  alphabet_size = 2 + rng.below(5)
+  text = text_with_twins(width + rng.below(width), alphabet_size, edit rng)
   puzzle = deal.deal(sentence.parse(text), width, edit rng)
   var game = Game(puzzle), steps = List<Taken>()
 

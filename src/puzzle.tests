@@ -1,9 +1,7 @@
 import ./layout { Direction }
-import ./samples { all_orders, order_of, puzzle_of, stone_of, two_letter_sentences }
+import ./samples { all_orders, order_of, puzzle_of, stone_of, text_of, two_letter_sentences }
 
-fn Puzzle.text(self) -> Text {
-  @reading().map(mark => "{Char(mark.letter() else '?')}").join("")
-}
+fn Puzzle.text(self) -> Text { text_of(@reading().map(mark => mark.letter() else '?')) }
 
 expect puzzle_of("as the ox plows", [0, 1, 2, 3]).text() == "ASTHEOXPLOWS"
 expect puzzle_of("as the ox plows", [1, 0, 2, 3]).text() == "SATHEOPXOLWS"

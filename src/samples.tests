@@ -1,9 +1,26 @@
-// Puzzles for the tests of several modules.
+// Sentences and puzzles for the tests of several modules.
+import random { Rng }
+import ./deal
 import ./layout { Direction, Width }
 import ./order as orders { Order }
 import ./puzzle { Puzzle }
 import ./sentence
 import ./stone as stones { Stone, Strip }
+
+// With few letters, guesses are often right and strips are often twins.
+pub type FewLetters = u8 where 'A' <= it <= 'C'
+
+pub fn text_of(letters: [u8]) -> Text { letters.utf8_lossy() }
+
+// Draws a sentence from the first few letters of the alphabet. A short one is full of twins.
+pub fn text_with_twins(length: Size, alphabet_size: Size, edit rng: Rng) -> Text {
+  text_of(List.filled_by(length, _ => 'A' + u8(rng.below(alphabet_size))))
+}
+
+pub fn dealt(text: Str, width: Width?, seed: Int) -> Puzzle {
+  var rng = random.new(seed)
+  deal.deal(sentence.parse(text), width, edit rng)
+}
 
 pub fn stone_of(text: Str, width: Width, first_line: Direction = :rightward) -> Stone {
   stones.carve(sentence.parse(text), width, first_line)

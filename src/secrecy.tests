@@ -1,21 +1,18 @@
 import random
-import ./deal
-import ./layout { Width }
 import ./order { Side }
-import ./samples { all_orders, order_of, puzzle_of, stone_of, two_letter_sentences }
+import ./samples {
+  FewLetters, all_orders, dealt, order_of, puzzle_of, stone_of, text_of, two_letter_sentences,
+}
 import ./sentence { Letter }
 import ./stone { Stone }
-
-fn dealt(text: Str, width: Width, seed: Int) -> Puzzle {
-  var rng = random.new(seed)
-  deal.deal(sentence.parse(text), width, edit rng)
-}
 
 // Returns the stone with another letter under one strip's wear, if a deal could have worn it so.
 fn with_secret(stone: Stone, strip: Strip, letter: Letter) -> Stone? {
   var letters = copy stone.sentence.letters
   letters[try stone.layout.position(try stone.worn_lines[strip], strip)] = letter
-  text = letters.map(each => "{Char(each)}").join("-")
+
+  // The dashes make it differ in how it was written, too.
+  text = letters.chunks(1).map(each => text_of(each)).join("-")
   var other = stone_of(text, stone.width(), stone.layout.first_line)
   for worn_strip, worn_line in stone.worn_lines {
     line = worn_line else continue
@@ -59,8 +56,6 @@ fn expect_same_replies(a: Stone, b: Stone, order: Order, actions: [Action]) {
   }
 }
 
-// With few letters, guesses are often right and strips are often twins.
-type FewLetters = u8 where 'A' <= it <= 'C'
 type Number = Int where 1 <= it <= 7
 
 type Turn =
@@ -79,7 +74,7 @@ test "no reply to a guess, a move or a hint depends on a dealt stone's worn lett
   seed: Int,
   turns: [Turn; 8],
 ) {
-  puzzle = dealt(letters.map(letter => "{Char(letter)}").join(""), width, seed)
+  puzzle = dealt(text_of(letters), width, seed)
   actions = turns.map(turn => match turn {
     :join(a, b) => Action.join([a, b])
     :tie(a, b) => :tie([a, b])

@@ -1,4 +1,6 @@
-fn carved(text: Str) -> Text { parse(text).letters.map(letter => "{Char(letter)}").join("") }
+import ./samples { text_of }
+
+fn carved(text: Str) -> Text { text_of(parse(text).letters) }
 
 expect carved("As the ox plows.") == "ASTHEOXPLOWS"
 expect carved("  Don't—stop!\t“Now” ") == "DONTSTOPNOW"
