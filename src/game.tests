@@ -1,8 +1,8 @@
 import random
 import ./deal
-import ./order { Side }
 import ./samples { puzzle_of, text_with_twins }
 import ./sentence { Letter }
+import ./turns { Turn }
 
 // The strips belong in the order 2 4 1 3, and the I on strip 4 is worn.
 fn sample() -> Game {
@@ -222,34 +222,13 @@ test "an action that names the wrong strips is refused" {
   expect game.act(:fill(1, 'E')) fails :not_worn(1)
 }
 
-// These reach one past each end of the sample's numbers.
-type Number = Int where 0 <= it <= 5
-
-type Step =
-  | join(Number, Number, Number)
-  | tie(Number, Number)
-  | untie(Number)
-  | swap(Number, Number)
-  | move(Number, Number, Side, Number)
-  | undo
-  | fill(Number, Letter?)
-  | hint
-
-test "whatever is played, the sentence shows just when the reading is right" (steps: List<Step>) {
+// The numbers reach one past each end of the sample's, and a guess may be any letter.
+test "whatever is played, the sentence shows just when the reading is right" (
+  turns: List<Turn<5, 26>>,
+) {
   var game = sample()
-  for step in steps {
-    action: Action = match step {
-      :join(a, b, c) => :join([a, b, c])
-      :tie(a, b) => :tie([a, b])
-      :untie(number) => :untie(:piece(number))
-      :swap(a, b) => :swap(a, b)
-      :move(a, b, side, anchor) => :move([a, b], side, anchor)
-      :undo => :undo
-      :fill(number, guess) => :fill(number, guess)
-      :hint => :hint
-    }
-
-    _ = game.act(action) catch _ { continue }
+  for turn in turns {
+    _ = game.act(turn.action()) catch _ { continue }
     screen = game.screen()
     expect screen.contains("Dig the") == screen.contains("Reading: DiGTHEGRAVEDEEP")
   }

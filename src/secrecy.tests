@@ -1,10 +1,10 @@
 import random
-import ./order { Side }
 import ./samples {
   FewLetters, all_orders, dealt, order_of, puzzle_of, stone_of, text_of, two_letter_sentences,
 }
 import ./sentence { Letter }
 import ./stone { Stone }
+import ./turns { Turn }
 
 // Returns the stone with another letter under one strip's wear, if a deal could have worn it so.
 fn with_secret(stone: Stone, strip: Strip, letter: Letter) -> Stone? {
@@ -58,33 +58,14 @@ fn expect_same_replies(a: Stone, b: Stone, order: Order, actions: [Action]) {
 
 type Number = Int where 1 <= it <= 7
 
-type Turn =
-  | join(Number, Number)
-  | tie(Number, Number)
-  | untie(Number)
-  | swap(Number, Number)
-  | move(Number, Side, Number)
-  | undo
-  | fill(Number, FewLetters)
-  | hint
-
 test "no reply to a guess, a move or a hint depends on a dealt stone's worn letter" (
   letters: [FewLetters; 17],
   width: Number,
   seed: Int,
-  turns: [Turn; 8],
+  turns: [Turn<7, 3>; 12],
 ) {
   puzzle = dealt(text_of(letters), width, seed)
-  actions = turns.map(turn => match turn {
-    :join(a, b) => Action.join([a, b])
-    :tie(a, b) => :tie([a, b])
-    :untie(number) => :untie(:piece(number))
-    :swap(a, b) => :swap(a, b)
-    :move(number, side, anchor) => :move([number], side, anchor)
-    :undo => :undo
-    :fill(number, guess) => :fill(number, guess)
-    :hint => :hint
-  })
+  actions = turns.map(turn => turn.action())
 
   for strip in 0..width {
     number = picture.number(puzzle.order, strip)
