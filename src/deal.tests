@@ -49,7 +49,7 @@ test "any puzzle starts unsolved, has all of its letters and can be won" (
   expect_playable(text, dealt(text, width, seed))
 }
 
-test "so does a tiny or repetitive one, which is out of order if it can be" {
+test "a tiny or repetitive puzzle can be won, and starts out of order if it can" {
   width = each(1..=4)
   for text in two_letter_sentences(each(1..=7)) {
     for seed in 0..8 {

@@ -112,7 +112,7 @@ test "from every order of every small stone, hints give missing joins until it's
   }
 }
 
-test "so they do on a wide, worn stone with many twins" (
+test "on a wide, worn stone with many twins, hints give missing joins until it's done" (
   letters: [FewLetters; 24],
   width: Width,
   seed: Int,

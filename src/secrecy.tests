@@ -79,7 +79,7 @@ test "no reply to a guess, a move or a hint depends on a dealt stone's worn lett
   }
 }
 
-test "nor does a hint, from any order of a small stone" {
+test "no hint depends on a small stone's worn letter, from any order" {
   set_time_limit(120s)
   width = each(2..=4)
   for seed, text in two_letter_sentences(each(4..=7)) {
@@ -98,7 +98,7 @@ test "nor does a hint, from any order of a small stone" {
 // that a hint may tell that.
 //   ? B A
 //   C D ?
-test "a hint does go by whether two worn strips are twins" {
+test "a hint goes by whether two worn strips are twins" {
   twins = Game(puzzle_of("aba cdc", [2, 1, 0], worn: [(0, 0), (1, 2)]))
   strangers = Game(puzzle_of("xba ydc", [2, 1, 0], worn: [(0, 0), (1, 2)]))
   expect twins.show(:ascii) == strangers.show(:ascii)
@@ -106,11 +106,11 @@ test "a hint does go by whether two worn strips are twins" {
   expect strangers.played(:hint).reply == "Hint: strip 2 joins on to the right of strip 3."
 }
 
-// The same goes here, where only the first stone reads right with its gap out of place.
+// Both stones look like this, and only the first reads right with its gap out of place.
 //   A ?
 //   A A
 //   . A
-test "and by whether a worn letter lets a gap stay out of place" {
+test "a hint goes by whether a worn letter lets a gap stay out of place" {
   plain = Game(puzzle_of("aaaaa", [1, 0], worn: [(0, 0)]))
   other = Game(puzzle_of("baaaa", [1, 0], worn: [(0, 0)]))
   expect plain.show(:ascii) == other.show(:ascii)
