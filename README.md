@@ -1,59 +1,138 @@
 # As the Ox Plows
 
-A word puzzle for the terminal. A sentence is carved with no spaces, in lines that run alternately
-left and right, and the stone is broken into upright strips. Put the strips back in order and
-restore the letters that have worn away.
+This is a word puzzle for the terminal. Some ancient inscriptions have no spaces, and turn back at
+the end of each line, like an ox plowing a field. The program carves a sentence in that way, breaks
+the stone into upright strips and shuffles them. You put the strips back in order, and restore the
+few letters that have worn away. The sentence is one of the program's own, or a friend's.
 
-      1   2   3   4   5   6   7   8   9
-    ┌───┬───┬───┬───┬───┬───┬───┬───┬───┐
-    │ T │ E │ A │ E │ E │ N │ G │ R │ H │
-    │ Ɔ │ ꓘ │ ⅃ │ O │[?]│[?]│ T │ T │ Ǝ │
-    │ R │ T │ T │ U │ D │ B │ I │ T │ E │
-    │ A │ ⅃ │ H │ M │ Ƨ │ U │ Ǝ │[?]│ Ɔ │
-    │ R │ D │ W │ H │ I │ T │ E │ E │ R │
-    │   │   │ A │   │   │   │   │ Я │   │
-    └───┴───┴───┴───┴───┴───┴───┴───┴───┘
-    Reading: TEAEENGRHETT??OLKCRTTUDBITEC?EUSMHLARDWHITEERRA
-
-Mirrored letters show that a line runs from right to left. G, Q and Z have no mirrored character,
-so they're drawn as `<G`. Look for words that wrap around the end of a line, and for the bare
-stone at the end of the last one.
-
-## Playing
+## Building and starting
+You need the Stet toolchain. In this folder, run:
 
     stet build
-    tmp/main --seed 1    # deals the stone above
+    tmp/main
+
+The program takes three options:
+- `--strips N` cuts each stone into N strips, from 2 to 19. More strips make a harder puzzle.
+- `--seed N` deals the same series of puzzles each time that you give the same number.
+- `--ascii` draws only ASCII, with `<R` for a mirrored R, in case your font lacks those letters.
+
+## An example
+`tmp/main --seed 1` prints its instructions, and then deals this stone. You type what follows `>`.
+
+```text
+A stone in 9 strips, with 3 worn letters.
+
+  1   2   3   4   5   6   7   8   9
+┌───┬───┬───┬───┬───┬───┬───┬───┬───┐
+│ T │ E │ A │ E │ E │ N │ G │ R │ H │
+│ Ɔ │ ꓘ │ ⅃ │ O │[?]│[?]│ T │ T │ Ǝ │
+│ R │ T │ T │ U │ D │ B │ I │ T │ E │
+│ A │ ⅃ │ H │ M │ Ƨ │ U │ Ǝ │[?]│ Ɔ │
+│ R │ D │ W │ H │ I │ T │ E │ E │ R │
+│   │   │ A │   │   │   │   │ Я │   │
+└───┴───┴───┴───┴───┴───┴───┴───┴───┘
+Reading: TEAEENGRHETT??OLKCRTTUDBITEC?EUSMHLARDWHITEERRA
+
+> 1 9 5 7 2 6 4 8 3
+
+  1   9   5   7   2   6   4   8   3
+┌───┬───┬───┬───┬───┬───┬───┬───┬───┐
+│ T │ H │ E │ G │ E │ N │ E │ R │ A │
+│ Ɔ │ Ǝ │[?]│ T │ ꓘ │[?]│ O │ T │ ⅃ │
+│ R │ E │ D │ I │ T │ B │ U │ T │ T │
+│ A │ Ɔ │ Ƨ │ Ǝ │ ⅃ │ U │ M │[?]│ H │
+│ R │ R │ I │ E │ D │ T │ H │ E │ W │
+│   │   │   │   │   │   │   │ Я │ A │
+└───┴───┴───┴───┴───┴───┴───┴───┴───┘
+Reading: THEGENERALTO?KT?ECREDITBUTTH?MULESCARRIEDTHEWAR
+
+> fill 5 h
+
+  1   9   5   7   2   6   4   8   3
+┌───┬───┬───┬───┬───┬───┬───┬───┬───┐
+│ T │ H │ E │ G │ E │ N │ E │ R │ A │
+│ Ɔ │ Ǝ │[h]│ T │ ꓘ │[?]│ O │ T │ ⅃ │
+│ R │ E │ D │ I │ T │ B │ U │ T │ T │
+│ A │ Ɔ │ Ƨ │ Ǝ │ ⅃ │ U │ M │[?]│ H │
+│ R │ R │ I │ E │ D │ T │ H │ E │ W │
+│   │   │   │   │   │   │   │ Я │ A │
+└───┴───┴───┴───┴───┴───┴───┴───┴───┘
+Reading: THEGENERALTO?KThECREDITBUTTH?MULESCARRIEDTHEWAR
+
+> fill 6 o
+
+  1   9   5   7   2   6   4   8   3
+┌───┬───┬───┬───┬───┬───┬───┬───┬───┐
+│ T │ H │ E │ G │ E │ N │ E │ R │ A │
+│ Ɔ │ Ǝ │[h]│ T │ ꓘ │[o]│ O │ T │ ⅃ │
+│ R │ E │ D │ I │ T │ B │ U │ T │ T │
+│ A │ Ɔ │ Ƨ │ Ǝ │ ⅃ │ U │ M │[?]│ H │
+│ R │ R │ I │ E │ D │ T │ H │ E │ W │
+│   │   │   │   │   │   │   │ Я │ A │
+└───┴───┴───┴───┴───┴───┴───┴───┴───┘
+Reading: THEGENERALTOoKThECREDITBUTTH?MULESCARRIEDTHEWAR
+
+> fill 8 e
+
+  1   9   5   7   2   6   4   8   3
+┌───┬───┬───┬───┬───┬───┬───┬───┬───┐
+│ T │ H │ E │ G │ E │ N │ E │ R │ A │
+│ Ɔ │ Ǝ │[h]│ T │ ꓘ │[o]│ O │ T │ ⅃ │
+│ R │ E │ D │ I │ T │ B │ U │ T │ T │
+│ A │ Ɔ │ Ƨ │ Ǝ │ ⅃ │ U │ M │[e]│ H │
+│ R │ R │ I │ E │ D │ T │ H │ E │ W │
+│   │   │   │   │   │   │   │ Я │ A │
+└───┴───┴───┴───┴───┴───┴───┴───┴───┘
+Reading: THEGENERALTOoKThECREDITBUTTHeMULESCARRIEDTHEWAR
+
+Restored, in 1 move with 0 hints!
+    The general took the credit, but the mules carried the war.
+
+Type new, friend or quit.
+```
+
+A mirrored letter shows that its line runs from right to left. G, Q and Z have no mirrored
+character, so they're drawn like `<G`. `[?]` is a worn letter, and your guess takes its place in
+lower case. The reading under the stone follows each line in its own direction, and you win as soon
+as it spells the sentence. To find the order, look for words that wrap around the end of a line, and
+for the bare stone at the end of the last one.
+
+## Commands
+You name a strip by the number above it, which it keeps as it moves.
 
 | Type | To |
 |-|-|
-| `3 7 2` | join strips: 7 and 2 line up to the right of 3. List them all to set the whole order |
-| `tie 3 7 2` | join strips and tie them, so that they move as one piece. `+` marks each tie |
-| `untie 3 7` | cut the `+` between two strips. `untie 3` cuts every `+` in a piece, and `untie all` every one |
-| `move 3 7 before 2` | put one or more strips `before` or `after` another |
+| `3 7 2` | join strips, so that 7 and 2 line up to the right of 3. List them all to set the whole order |
+| `tie 3 7 2` | join strips and tie them together. A `+` marks each tie |
+| `untie 3 7` | cut the `+` between two strips, without moving them |
+| `untie 3`, `untie all` | cut every `+` among the strips that are tied to 3, or every `+` there is |
+| `move 3 7 before 2` | put one or more strips `before` or `after` another, in the order listed |
 | `swap 3 7` | make two strips trade places |
 | `undo` | take back your last join, `tie`, `untie`, `move` or `swap`. Type it again for the one before |
 | `fill 5 e` | guess the worn letter on strip 5. `fill 5 ?` erases the guess |
-| `hint` | have two strips joined and tied for good, which `=` marks. It tells you if it cuts a `+` |
+| `hint` | have two strips joined and tied for good. A `=` marks that tie |
 | `reveal` | give up, and see the sentence |
 | `new` | start on another of the program's own sentences |
-| `friend` | let a friend type a sentence, which the terminal doesn't show |
+| `friend` | let a friend type a sentence for you to solve |
 | `show`, `help`, `quit` | draw the strips again, list the commands, or leave |
 
-In a join, `tie`, `move` or `swap`, a strip's number stands for its whole piece. Ties aren't judged,
-and you don't need them to win.
+Strips that are tied together make a *piece*, which moves as one. In a join, `tie`, `move` or
+`swap`, any strip's number stands for its whole piece. The program doesn't tell you whether a tie
+is right, and you don't need ties to win. A hint may cut a `+` that's in its way, and says so.
 
-`undo` leaves your guesses and hints as they are, and a move that it takes back isn't counted. It's
-refused if going back would part two strips that a hint tied.
-
-`--strips N` cuts each stone into 2 to 19 strips, and more is harder. `--seed N` repeats a series
-of puzzles. `--ascii` draws every mirrored letter like `<R`, for a font that lacks them.
+`undo` puts the strips and your `+` ties back as they were, and a move that it takes back isn't
+counted. It leaves your guesses and hints as they are, so it's refused if going back would part two
+strips that a hint tied.
 
 ## A friend's sentence
-The mason carves the letters A to Z. Only spaces, punctuation, accents, invisible characters and
-ASCII symbols such as & and $ are left out, so "Salt & pepper" is SALTPEPPER. The marks in "donʼt"
-and "Hawaiʻi" count as apostrophes, and ß and ẞ are SS. A symbol that Unicode spells with plain
-letters, such as ⓗ or ™, is carved as those. Anything else is refused, including digits, other
-alphabets, Æ, Œ, Ø, Ł and symbols such as 🎂, 🆘 and £.
+A sentence may be of any length, but it has to be on one line and have at least one letter. The
+mason carves only the letters A to Z.
+- Spaces, punctuation, accents, invisible characters and ASCII symbols such as & and $ are left out,
+  so "Salt & pepper" is SALTPEPPER. The marks in "donʼt" and "Hawaiʻi" count as apostrophes.
+- ß and ẞ are carved as SS. A symbol that Unicode spells with plain letters, such as ⓗ or ™, is
+  carved as those letters.
+- Anything else is refused, including digits, other alphabets, Æ, Œ, Ø, Ł and symbols such as 🎂, 🆘
+  and £. The message may name the character, where the player can see it.
 
 At a terminal, your friend types the sentence twice, unseen. If both lines have the same letters,
 the first is carved, and otherwise they start again. This has limits:
@@ -63,101 +142,46 @@ the first is carved, and otherwise they start again. This has limits:
   input is read just once.
 
 ## What's proved
-**The stone and its reading**
-- Cutting puts every letter position on exactly one strip, and every strip is always on the table
-  exactly once.
-- Each line runs the opposite way to the one above, and starts below where that one ended.
-- In any order, the strips are read as they stand, each line in its own direction. The reading has
-  each letter position exactly once, with your guess in place of a worn letter.
-- The puzzle counts as won exactly when its reading is the sentence's letters.
-- The original order with the right guesses wins, and still does if identical strips trade places.
+`stet prove` proves these rules for every sentence and every game.
 
-**Dealing**
-- The stone carries the sentence's letters, in as many strips as were asked for, or one for each
-  letter if that's fewer.
-- At most one strip in three, rounded up, loses a letter, and bare stone never wears. Nor does a
-  letter that's the only difference between two strips, so strips that look the same are identical.
-- No puzzle starts out won, or with a guess. Its strips are in a wrong order, unless its top line is
-  all one letter.
+- **The stone.** The strips hold each letter of the sentence exactly once, however you move them,
+  and each line runs the opposite way to the one above. You win exactly when the reading spells the
+  sentence, even if identical strips have traded places.
+- **The deal.** Every puzzle has an order and guesses that win, and none starts out won. At most one
+  strip in three, rounded up, loses a letter, and strips that look the same really are identical.
+- **Your commands.** Once a command has been read, joining, tying, untying, moving, swapping,
+  guessing and undoing do just what's described above. Tied strips always stand side by side. A
+  refused command changes nothing, and a finished game refuses all of these.
+- **Hints.** Until every unworn letter reads right, a hint joins two strips that you hadn't joined,
+  and that were neighbors on the unbroken stone or are identical to two that were. Hints alone get
+  you that far, in fewer hints than there are strips. A hint cuts none of your ties if they all
+  fit the unbroken stone at once, with identical strips free to trade places. If no strips are
+  identical, it never parts two that you've joined as they were on the unbroken stone.
+- **The secret.** After the deal, and until you win or give up, neither the picture nor the answer
+  to a command on the strips depends on the worn letters, or on how the sentence was written. A hint
+  is the exception, but it goes only by which strips are identical and whether the order is already
+  right. You can sometimes work out a worn letter from that, or from the deal.
+- **A friend at a terminal.** A sentence is accepted only after it's been typed twice with the same
+  letters.
 
-**Playing**
-- Once the game is over, nothing can be moved, tied, untied, undone, guessed, hinted or revealed.
-  A refused command leaves the game as it was.
-- Until then, a hint or a reveal is always accepted. A guess is accepted exactly when its strip is
-  worn, and an untie exactly when it names a `+`.
-- A join, a tie, a swap or a move is accepted exactly when it names strips that exist, and no strip
-  or piece twice. In a list, strips of one piece that follow one another from left to right count
-  as that piece once.
-- A swap trades just the two pieces named. A join, a tie or a move lines its pieces up in the order
-  listed, and the rest keep their order.
-- A tie ties just the strips that it lines up. An untie cuts just the `+` signs that it names, and
-  moves nothing.
-- Tied strips always stand side by side, in their order. Short of a reveal, a `=` is never cut, and a
-  `+` is cut only by an untie, by an undo, or by a hint that parts its strips.
-- Only a guess or a reveal changes your guesses, and a guess changes only the one on its strip.
-- A reveal restores the unbroken stone, with no ties.
-- Nothing changes what was carved, or a strip's number.
-- Carrying out any of these commands can't crash, short of running out of memory or making 2^56
-  moves.
-
-**Undo**
-- Each accepted join, tie, untie, move or swap is a step, and nothing else is.
-- An undo puts back the order, the `+` ties and the count of moves from before the latest step
-  that's left. A `+` that has since become `=` stays `=`.
-- While a game is on, an undo is refused exactly when no step is left, or going back would part two
-  strips that a hint tied.
-- A step that doesn't win, followed at once by an undo, leaves the whole game exactly as it was.
-
-**Hints**
-- A hint joins and ties two strips, unless every unworn letter of the reading is already right.
-- Those two were neighbors in the unbroken stone, or are identical to two that were. You hadn't
-  joined them, though you may have joined strips that are identical to them.
-- However the strips are tied, hints alone make every unworn letter right, and it takes fewer hints
-  than there are strips.
-- On a stone with no identical strips, a hint never parts two strips that you've joined as they were
-  in the unbroken stone. It may part any other pair, even one from an order that wins with a gap in
-  its last line. With identical strips, it may undo a right join that isn't tied.
-- On any stone, a hint cuts nothing while one solution has all your ties. A solution is the unbroken
-  stone, with identical strips free to trade places. If none has them all, it may cut a right `+`.
-
-**What's hidden** (src/secrecy.stet)
-- The screen has the sentence after a win or a reveal. Until then, neither the screen nor the reply
-  to a join, a tie, an untie, a swap, a move, an undo or a guess depends on the worn letters, or on
-  how the sentence was written.
-- A hint depends on them in only two ways: which strips are identical, and whether the order is
-  already right. Where strips are nearly alike, that can let you work out a worn letter (NOTES.md).
-- These rules start after the deal, which can give a worn letter away too: if a worn strip matches
-  another on every other line, the two are identical.
-- It isn't proved that the screen and the replies keep the right order of the strips hidden.
-
-**A friend's sentence**
-- At a terminal, a sentence is accepted only if the last two lines that were read have its letters,
-  and it's the first of the two. That two such lines are always accepted is only tested.
-
-**Where the proofs stop**
-- The rest start once a command or a sentence has been read. Picking out a sentence's letters is only
-  tested, so it isn't proved that none is dropped.
-- They cover the state of the game, and what's hidden. That the screen draws that state correctly is
-  only tested.
-- They don't rule out a hang. Nor do they rule out a crash, except where that's said above.
+Carrying out a command on the strips can't crash, short of running out of memory or making 2^56
+moves. The proofs don't rule out a crash elsewhere, or a hang. Nor do they show that the screen
+keeps the right order of the strips hidden.
 
 ## What's only tested
-- Hints are withheld only when guesses alone can win. They prefer a pair that you haven't made with
-  identical strips either. A hint brings along and cuts just what NOTES.md says, and its message
-  names the strips that it joined and each tie that it cut. With identical strips, it keeps the
-  longest runs that fit first.
-- After any ties and hints you can still win by hand, and a wrong tie gets the same words as a right
-  one.
-- A new stone has nothing to undo, and going back from the friend's prompt loses no step. A win shows
-  the count of moves that weren't taken back.
-- An ordinary stone loses its full share of letters, and every wrong order gets dealt. A stone whose
-  top line is all one letter is dealt in a wrong order too, if it has one.
-- The picture shows the strips, their numbers, each `+` and `=` and the reading as they are, and
-  mirrors the right letters.
-- Reading commands and friends' sentences, up to a million letters. Each character of Unicode is
-  tried, and is carved, refused, or of a kind that's left out.
-- The loop that reads and prints: a line that isn't a command changes nothing, a friend's typing
-  isn't echoed, and nothing else that's printed gives away a secret, apart from the one character
-  that's named when a friend's sentence is refused.
-- The exit codes, including those for output that can't be written.
-- Parsing, dealing and drawing don't crash. Their indexes are checked as the program runs.
+`stet test --scripts` tests the rest, including the example above.
+
+- Tests check how commands are read and how a sentence's letters are picked out, so it isn't proved
+  that no letter is dropped. They try every character of Unicode, and a million letters.
+- They check that the screen draws the game as it stands, mirrors the right letters, and reports the
+  moves, hints and cut ties truly.
+- They check which two strips a hint picks, what it brings along and which ties it cuts, and that
+  it's withheld only when guesses alone can win.
+- They check that you can still win by hand after any ties and hints, and that a wrong tie gets the
+  same answer as a right one.
+- They check that an ordinary stone loses its full share of letters, that every wrong order gets
+  dealt, and that even a repetitive stone is dealt out of order if it can be.
+- They check that a friend's typing isn't shown, that two lines with the same letters are accepted,
+  and that nothing else that's printed gives the sentence away.
+- They also cover the options, the exit codes, mistyped commands, and what `new` and `friend` keep
+  or drop.

@@ -158,3 +158,17 @@ test "the help lists the commands" with scenarios {
       """)
   })
 }
+
+const readme: Str = embed "../../README.md"
+
+test "the example in README.md runs as shown" with scenarios {
+  with_tool(() => {
+    example = readme.split_text("```")[1].trim_prefix("text\n")
+    typed = example.lines().filter_map(line => line.strip_prefix("> "))
+    said = replies("--seed 1", typed)
+    var screen = copy said[0]
+    for turn, line in typed { screen.add("\n> {line}\n{said[turn + 1]}") }
+    expect example.starts_with("A stone in") and example.contains("Restored")
+    expect screen.ends_with(example)
+  })
+}
