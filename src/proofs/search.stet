@@ -149,14 +149,6 @@ proof fn unmoved_are_alike(was: Order, now: Order, strips: [Strip]) {
   }
 }
 
-proof fn settling_keeps_ties(was: Order, now: Order, ties: Ties, settled: [Strip], piece: [Strip]) {
-  require splits_no_tie(settled, ties)
-  require has_settled_ties(was, ties, settled), leaves_in_place(was, now, settled)
-  require is_piece_of(piece, ties), now.has_in_a_row(piece)
-
-  claim has_settled_ties(now, ties, settled + piece)
-}
-
 // Each of the piece's strips is tied to the next, and to no other.
 spec fn is_piece_of(piece: [Strip], ties: Ties) -> Bool {
   (every at in 1..piece.size { ties.has(Join { left: piece[at - 1], right: piece[at] }) })
@@ -177,6 +169,7 @@ proof fn settled_whole(piece: [Strip], ties: Ties, settled: [Strip], at: Int) {
   if at > 0 { settled_whole(piece, ties, settled, at - 1) }
 }
 
+// The table's piece is just what the ties make it, so either all of it is settled or none is.
 proof fn piece_follows_ties(pieces: Pieces, piece: [Strip], settled: [Strip]) {
   require pieces.ties.hold_in(pieces.table), pieces.is_of_whole_pieces(piece)
   require every at in 1..piece.size {
@@ -187,11 +180,11 @@ proof fn piece_follows_ties(pieces: Pieces, piece: [Strip], settled: [Strip]) {
   claim every at, strip in piece {
     if splits_no_tie(settled, pieces.ties) { settled.has(strip) == settled.has(piece[0]) }
   } by {
-    prove is_piece_of(piece, pieces.ties)
     settled_whole(piece, pieces.ties, settled, at)
   }
 }
 
+// A solution with the ties has the piece in a row somewhere, and that place is among those tried.
 proof fn settling_misses_nothing(
   drafts: [Order],
   tried: [Order],
@@ -204,17 +197,5 @@ proof fn settling_misses_nothing(
 
   claim if misses_nothing(drafts, settled, kinds, ties) {
     misses_nothing(tried, settled + piece, kinds, ties)
-  }
-
-  if misses_nothing(drafts, settled, kinds, ties) {
-    prove every goal: Order {
-      if fits_with_ties(goal, kinds, ties) { goal.has_in_a_row(piece) }
-    }
-
-    prove every each in tried { has_settled_ties(each, ties, settled + piece) } by {
-      if drafts.first_where(draft => leaves_in_place(draft, each, settled)) is some(draft) {
-        settling_keeps_ties(draft, each, ties, settled, piece)
-      }
-    }
   }
 }

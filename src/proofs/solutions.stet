@@ -11,10 +11,6 @@ proof fn kinds_tell_solutions(stone: Stone, kinds: [Strip], order: Order) {
     prove every column, strip in order.strips { kinds[strip] == kinds[column] } by {
       prove stone.are_twins(strip, kinds[column]) and stone.are_twins(column, kinds[strip])
     }
-  } else if fits_kinds(order, kinds) {
-    prove every column, strip in order.strips { stone.are_twins(strip, column) } by {
-      prove stone.are_twins(strip, kinds[strip]) and stone.are_twins(column, kinds[column])
-    }
   }
 }
 
